@@ -1,0 +1,39 @@
+// Splits a file into sentences, and a sentence into the words that are billed and compared.
+import unicode
+import ./tags
+
+pub type Words = List<Text>
+pub data Sentence { line: Int, text: Text, words: Words }
+
+// Each line that isn't blank is a sentence.
+pub fn parse(file: Str) -> List<Sentence> {
+  var sentences = List<Sentence>()
+  for index, line in file.lines() {
+    text = unicode.trim(line)
+    if text.is_empty() { continue }
+    sentences.push(Sentence { line: index + 1, text, words: billable_words(text) })
+  }
+
+  sentences
+}
+
+pub fn billable_words(sentence: Str) -> Words { split_words(tags.strip(sentence)) }
+
+// This follows the old module's idea of a word, so that only tags make the two counts differ in
+// size.
+fn split_words(plain: Str) -> Words {
+  normalized = unicode.nfc(unicode.lower(plain))
+  unicode
+    .split_where(normalized, c => c.is_space() or c == '—')
+    .filter(piece => piece.char_list().any(is_letter_or_number))
+    .map(piece => Text(unicode.trim_where(piece, is_punctuation)))
+}
+
+fn is_letter_or_number(c: Char) -> Bool {
+  unicode.is_letter(c) or unicode.category(c).label.starts_with("N")
+}
+
+// The signs in "-5", "C#" and "50%" belong to the word.
+fn is_punctuation(c: Char) -> Bool {
+  unicode.category(c).label.starts_with("P") and c is not '-' | '#' | '%'
+}

@@ -1,0 +1,32 @@
+fn closest(earlier: [Str], sentence: Str) -> Match? {
+  var seen = Seen()
+  for text in earlier { seen.add(sentences.billable_words(text)) }
+  seen.closest(sentences.billable_words(sentence))
+}
+
+expect closest([], "a b c d") is none
+expect closest(["..."], "...") is none
+expect closest(["a b x y", "d c b a"], "a b c d") is none
+expect closest(["a b c x", "a b c d e"], "a b c d") == Match { source: 1, score: 80 }
+expect closest(["a b c d", "a b c d"], "a b c d") == Match { source: 0, score: 100 }
+
+test "a tie goes to the earlier sentence, even if it lacks the rarest word" {
+  expect closest(["x b c d", "a b c x", "b c d x x"], "a b c d") == Match { source: 0, score: 75 }
+}
+
+type Word = red | green | blue
+
+test "the index finds what a full search does" (job: List<List<Word>>) {
+  var seen = Seen()
+  for sentence in job.filter(sentence => not sentence.is_empty()) {
+    words = sentence.map(word => Text(word.name))
+    var expected: Match? = none
+    for source, other in seen.sentences {
+      score = likeness.score(words, other)
+      if score > (expected?.score else 74) { expected = Match { source, score } }
+    }
+
+    expect seen.closest(words) == expected
+    seen.add(words)
+  }
+}

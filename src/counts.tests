@@ -1,0 +1,22 @@
+fn counted(memory: Str, job: Str) -> List<Count> {
+  recount(sentences.parse(memory), sentences.parse(job))
+}
+
+test "the first appearance is paid in full, and later ones point back to it" {
+  expect counted("", "Close the top lid.\nClose the <b>top</b> lid!\nClose the side lid.") == [
+    Count { words: 4, band: :unmatched, matched: none },
+    Count { words: 4, band: :exact, matched: Match { source: 0, score: 100 } },
+    Count { words: 4, band: :low, matched: Match { source: 0, score: 75 } },
+  ]
+}
+
+test "a closer sentence in the job beats the memory, which wins a tie" {
+  counts = counted("Stop.\na b c d", "a b c x\na b c x\na b c y")
+  expect counts.map(count => count.matched?.source) == [1, 2, 1]
+}
+
+test "each sentence's words go to its band alone" {
+  counts = counted("a b c d e f g", "a b c d e f x\nStop now.\nStop now.\nStop now.\n<hr/>")
+  expect totals(counts).map(total => (total.band, total.words))
+    == [(:exact, 4), (:high, 0), (:medium, 7), (:low, 0), (:unmatched, 2)]
+}

@@ -30,3 +30,23 @@ pub fn totals(counts: [Count]) -> List<BandTotal> {
 fn words_in(counts: [Count], band: Band) -> Int {
   counts.sum(count => if count.band == band { count.words } else { 0 })
 }
+
+pub type Change = moved | resized
+
+// A sentence that's only resized keeps its rate, but is billed for another number of words.
+fn change(before: Count, after: Count) -> Change? {
+  if before.band != after.band { return :moved }
+  if before.words != after.words { :resized } else { none }
+}
+
+// Returns the positions of the sentences that changed in this way.
+pub fn changed(before: [Count], after: [Count], kind: Change) -> List<Size> {
+  require before.size == after.size
+
+  var positions = List<Size>()
+  for at, count in before {
+    if change(count, after[at]) == kind { positions.push(at) }
+  }
+
+  positions
+}

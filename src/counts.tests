@@ -20,3 +20,14 @@ test "each sentence's words go to its band alone" {
   expect totals(counts).map(total => (total.band, total.words))
     == [(:exact, 4), (:high, 0), (:medium, 7), (:low, 0), (:unmatched, 2)]
 }
+
+test "a sentence has moved only if its band has changed" {
+  was = Count { words: 5, band: :low, matched: Match { source: 0, score: 80 } }
+  after = [
+    Count { ..was, matched: Match { source: 1, score: 83 } },
+    Count { ..was, words: 4 },
+    Count { words: 4, band: :unmatched, matched: none },
+  ]
+  expect changed([was, was, was], after, :moved) == [2]
+  expect changed([was, was, was], after, :resized) == [1]
+}

@@ -8,7 +8,8 @@ fn with_files(memory: Str, job: Str, scene: fn()) {
 const dog_memory = "The dog bit the man.\n"
 const dog_job = "The man bit the dog.\nClose the <b>top</b> lid.\n\nClose the side lid.\nStop.\n"
 
-test "both counts are priced" with scenarios {
+test "both counts are priced, and the moved sentences are shown beside their matches"
+    with scenarios {
   expected = """
     Match           Paid    Old    New  Change
     100%             25%      5      0      -5
@@ -20,9 +21,34 @@ test "both counts are priced" with scenarios {
     Weighted words        12.25  13.20   +0.95
     Price                  1.23   1.32   +0.09
 
+    Sentences that moved to a different rate: 2
+
+    Line 1: was 5 words paid at 25%, now 5 words paid at 100%
+      sentence                        The man bit the dog.
+      old match  100%  memory line 1  The dog bit the man.
+      new match  none
+
+    Line 4: was 4 words paid at 100%, now 4 words paid at 80%
+      sentence                     Close the side lid.
+      old match  none
+      new match   75%  job line 2  Close the <b>top</b> lid.
+
+    Sentences with the same rate and a different word count: 1
+
+    Line 2: was 6 words paid at 100%, now 4 words paid at 100%
+      sentence           Close the <b>top</b> lid.
+      old match  none
+      new match  none
+
     """
   with_files(dog_memory, dog_job, () => {
     expect run_command("job --memory memory --rate 0.10") == CommandResult { stdout: expected }
+  })
+}
+
+test "a sentence can't send escape codes to the terminal" with scenarios {
+  with_files("", "a\tb \u{1b}[2J\n".repeat(2), () => {
+    expect run_command("job --rate 1").stdout.count("a b \u{fffd}[2J\n") == 2
   })
 }
 

@@ -2,9 +2,13 @@
 import unicode
 import ./bands { Band }
 import ./comparison { Comparison }
+import ./counts { Change, Count }
 import ./old_module { Amount }
+import ./sentences { Sentence }
 
-pub fn text(compared: Comparison) -> Text { summary(compared) }
+pub fn text(compared: Comparison) -> Text {
+  summary(compared) + section(compared, :moved) + section(compared, :resized)
+}
 
 fn summary(compared: Comparison) -> Text {
   before = compared.before
@@ -32,3 +36,47 @@ fn amount_row(label: Str, before: Amount, after: Amount) -> List<Text> {
 fn plus_if(has_risen: Bool) -> Str {
   if has_risen { "+" } else { "" }
 }
+
+table heading(kind: Change) -> Str {
+  :moved   => "Sentences that moved to a different rate"
+  :resized => "Sentences with the same rate and a different word count"
+}
+
+fn section(compared: Comparison, kind: Change) -> Text {
+  positions = counts.changed(compared.before.counts, compared.after.counts, kind)
+  var out = "\n{heading(kind)}: {positions.size}\n"
+  for at in positions { out.add(entry(compared, at)) }
+  out
+}
+
+// The sentence is lined up with its matches, so that their differences are easy to see.
+fn entry(compared: Comparison, at: Size) -> Text {
+  sentence = compared.job[at]
+  before = compared.before.counts[at]
+  after = compared.after.counts[at]
+  rows: List<List<Text>> = [
+    ["  sentence", "", "", shown(sentence)],
+    match_row(compared, "  old match", before),
+    match_row(compared, "  new match", after),
+  ]
+  "\nLine {sentence.line}: was {billing(compared, before)}, now {billing(compared, after)}\n"
+    + unicode.format_table(rows, [:left, :right])
+}
+
+fn billing(compared: Comparison, count: Count) -> Text {
+  "{count.words.with_noun("word", "words")} paid at {compared.percent_paid(count.band)}%"
+}
+
+fn match_row(compared: Comparison, label: Str, count: Count) -> List<Text> {
+  matched = count.matched else return [label, "none"]
+  (file, source) = if matched.source < compared.memory.size {
+    ("memory", compared.memory[matched.source])
+  } else {
+    ("job", compared.job[matched.source - compared.memory.size])
+  }
+
+  [label, "{matched.score}%", "{file} line {source.line}", shown(source)]
+}
+
+// A table shows each control character as U+FFFD, which a tab doesn't deserve.
+fn shown(sentence: Sentence) -> Text { sentence.text.replace("\t", " ") }

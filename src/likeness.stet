@@ -11,6 +11,9 @@ pub fn score(a: [Text], b: [Text]) -> Percent {
   100 * (longest - edit_distance(a, b)) / longest
 }
 
+// The most that two sentences can score if no more than `shared` of their words can be kept.
+pub fn ceiling(shared: Size, longest: Size) -> Int { 100 * shared / longest }
+
 // The fewest words to insert, delete or replace to turn a into b.
 fn edit_distance(a: [Text], b: [Text]) -> Int {
   // row[j] is the distance from the part of a that's done to b[..j].

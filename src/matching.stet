@@ -32,20 +32,35 @@ fn beats(source: Size, score: Int, best: Match?) -> Bool {
 // Returns none if no sentence is close enough to earn a discount.
 pub fn Seen.closest(self, words: Words) -> Match? {
   var best: Match? = none, compared = Set<Size>()
+  vocabulary = Set.of(words)
   rarest_first = words.sorted_by(word => @holders.get(word)?.size else 0)
   for tried, word in rarest_first {
     // A sentence that hasn't come up yet lacks all the words that were tried, and each costs it an
     // edit. So the long lists of the common words are seldom read.
-    ceiling = 100 * (words.size - tried) / words.size
+    ceiling = likeness.ceiling(words.size - tried, words.size)
     holders = @holders.get(word) else continue
     for source in holders {
       if not beats(source, ceiling, best) { break }
       if compared.has(source) { continue }
       compared.add(source)
-      score = likeness.score(words, @sentences[source])
-      if beats(source, score, best) { best = Match { source, score } }
+      best = @challenge(best, source, words, vocabulary)
     }
   }
 
   best
+}
+
+// Returns the better of `best` and the sentence at `source`. Most sentences lose on their length or
+// on the words that they share, which cost much less to find than the edit distance.
+fn Seen.challenge(self, best: Match?, source: Size, words: Words, vocabulary: Set<Text>) -> Match? {
+  other = @sentences[source]
+  longest = max(words.size, other.size)
+  shortest = min(words.size, other.size)
+  if not beats(source, likeness.ceiling(shortest, longest), best) { return best }
+
+  shared = other.count(word => vocabulary.has(word))
+  if not beats(source, likeness.ceiling(shared, longest), best) { return best }
+
+  score = likeness.score(words, other)
+  if beats(source, score, best) { Match { source, score } } else { best }
 }

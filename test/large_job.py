@@ -1,0 +1,34 @@
+#!/usr/bin/env python3
+"""Runs the built program on large jobs whose new counts are known in advance."""
+
+import itertools
+import os
+import random
+import subprocess
+from pathlib import Path
+
+
+def new_totals(memory, job):
+    """Returns the new count's words in each band, from 100% down."""
+    Path("memory").write_text("\n".join(memory))
+    Path("job").write_text("\n".join(job))
+    command = [os.environ["PROGRAM"], "job", "--memory", "memory", "--rate", "0.1"]
+    report = subprocess.check_output(command, text=True, timeout=120)
+    return [int(row.split()[-2]) for row in report.splitlines()[1:6]]
+
+
+# Prose, in which a few words are very common. Each sentence of the job has one word in 20 changed.
+rng = random.Random(1)
+vocabulary = [f"w{rank}" for rank in range(30_000)]
+weights = list(itertools.accumulate(1 / rank for rank in range(1, 30_001)))
+memory = [" ".join(rng.choices(vocabulary, cum_weights=weights, k=20)) for _ in range(100_000)]
+job = [f"<b>new{n}</b> {entry.partition(' ')[2]}" for n, entry in enumerate(memory[::10])]
+assert new_totals(memory, job) == [0, 200_000, 0, 0, 0]
+
+# A catalog, in which every sentence matches all the earlier ones.
+job = [f"Part {n} is in stock at the main warehouse." for n in range(50_000)]
+assert new_totals([], job) == [0, 0, 9 * 49_999, 0, 9]
+assert new_totals([], ["Close the lid."] * 50_000) == [3 * 49_999, 0, 0, 0, 3]
+
+# Long lines of tags that never end.
+assert new_totals([], ["<" * 1_000_000, "<a b='" * 100_000]) == [0, 0, 0, 0, 100_001]

@@ -73,3 +73,50 @@ proof fn no_edits_means_equal(a: [Text], b: [Text], size: Int) {
 
   if size > 0 { no_edits_means_equal(a, b, size - 1) }
 }
+
+// Only words that both sentences have can be kept, and `may_be_shared` accepts all of those.
+pub proof fn score_is_limited(a: [Text], b: [Text], may_be_shared: fn(Text) -> Bool) {
+  require a.size > 0,
+    every word in a {
+      if b.has(word) { may_be_shared(word) }
+    }
+
+  claim true_score(a, b) <= 100 * min(a.size, b.size) / max(a.size, b.size)
+  claim true_score(a, b) <= 100 * b.count(may_be_shared) / max(a.size, b.size)
+  claim true_score(a, b) <= 100 * a.count(may_be_shared) / a.size
+
+  kept_words_are_shared(a, b, a.size, b.size, may_be_shared)
+  longest = max(a.size, b.size)
+  kept = longest - distance(a, b, a.size, b.size)
+  share_grows(kept, longest, min(a.size, b.size), longest)
+  share_grows(kept, longest, b.count(may_be_shared), longest)
+  share_grows(kept, longest, a.count(may_be_shared), a.size)
+}
+
+proof fn kept_words_are_shared(
+  a: [Text],
+  b: [Text],
+  i: Int,
+  j: Int,
+  may_be_shared: fn(Text) -> Bool,
+) {
+  require 0 <= i <= a.size, 0 <= j <= b.size
+  require every word in a {
+    if b.has(word) { may_be_shared(word) }
+  }
+
+  claim max(i, j) - distance(a, b, i, j) <= a[..i].count(may_be_shared)
+  claim max(i, j) - distance(a, b, i, j) <= b[..j].count(may_be_shared)
+  decreases i + j
+
+  if i > 0 and j > 0 {
+    kept_words_are_shared(a, b, i - 1, j - 1, may_be_shared)
+    kept_words_are_shared(a, b, i - 1, j, may_be_shared)
+    kept_words_are_shared(a, b, i, j - 1, may_be_shared)
+  }
+}
+
+proof fn share_grows(part: Int, whole: Int, larger_part: Int, smaller_whole: Int) {
+  require 0 <= part <= larger_part, 0 < smaller_whole <= whole
+  claim 100 * part / whole <= 100 * larger_part / smaller_whole
+}

@@ -10,6 +10,14 @@ pub table Band | lowest_score: Percent | label: Str {
 }
 
 pub fn Band.for_score(score: Percent) -> Band {
+  claim match result {
+    :exact => score == 100
+    :high => 95 <= score <= 99
+    :medium => 85 <= score <= 94
+    :low => 75 <= score <= 84
+    :unmatched => score < 75
+  }
+
   Band.all.first_where(band => score >= band.lowest_score) else panic("the last band starts at 0")
 }
 

@@ -1,16 +1,68 @@
 // The new count, and the totals that either count is priced by.
 import ./bands { Band }
+import ./likeness
 import ./matching { Match, Seen }
-import ./sentences { Sentence }
+import ./sentences { Sentence, Words }
 
 // How one sentence is billed. A match's `source` is a position in the memory followed by the job.
 pub data Count { words: Size, band: Band, matched: Match? }
 
-pub fn recount(memory: [Sentence], job: [Sentence]) -> List<Count> {
-  var seen = Seen(), counts = List<Count>()
-  for sentence in memory { seen.add(sentence.words) }
+// All that the job's sentence at this position may be compared with.
+spec fn earlier(memory: [Sentence], job: [Sentence], at: Int) -> [Words] {
+  require 0 <= at <= job.size
 
-  for sentence in job {
+  memory.map(entry => entry.words) + job[..at].map(sentence => sentence.words)
+}
+
+spec fn is_fair(count: Count, words: Words, seen: [Words]) -> Bool {
+  count.words == words.size
+    and matching.is_closest(seen, words, count.matched)
+    and count.band == Band.for_score(count.matched?.score else 0)
+}
+
+proof fn only_repeats_are_exact(count: Count, words: Words, seen: [Words]) {
+  require is_fair(count, words, seen)
+  claim (count.band == :exact) == (words.size > 0 and seen.has(words))
+
+  prove every at in 0..seen.size {
+    (likeness.true_score(words, seen[at]) >= 100) == (words.size > 0 and words == seen[at])
+  } by {
+    likeness.only_repeats_score_100(words, seen[at])
+  }
+}
+
+pub fn recount(memory: [Sentence], job: [Sentence]) -> List<Count> {
+  claim result.size == job.size
+  claim every at in 0..job.size { is_fair(result[at], job[at].words, earlier(memory, job, at)) }
+
+  // No discount comes from a later sentence, or from the sentence itself.
+  claim every at, count in result {
+    if count.band != :unmatched {
+      count.matched is some(found) and found.source < memory.size + at
+    }
+  }
+
+  // A first appearance is never paid as a repeat, and every later one is.
+  claim every at, sentence in job {
+    (result[at].band == :exact)
+      == (sentence.words.size > 0 and earlier(memory, job, at).has(sentence.words))
+  } by {
+    only_repeats_are_exact(result[at], sentence.words, earlier(memory, job, at))
+  }
+
+  var seen = Seen(), counts = List<Count>()
+  for at, entry in memory {
+    invariant seen.sentences == memory[..at].map(done => done.words)
+
+    seen.add(entry.words)
+  }
+
+  for at, sentence in job {
+    invariant counts.size == at and seen.sentences == earlier(memory, job, at)
+    invariant every done in 0..at {
+      is_fair(counts[done], job[done].words, earlier(memory, job, done))
+    }
+
     matched = seen.closest(sentence.words)
     band = if matched is some(found) { Band.for_score(found.score) } else { Band.unmatched }
     counts.push(Count { words: sentence.words.size, band, matched })
@@ -24,11 +76,39 @@ pub data BandTotal { band: Band, words: Int }
 
 // Returns a total for each band, in the order of Band.all.
 pub fn totals(counts: [Count]) -> List<BandTotal> {
-  Band.all.map(band => BandTotal { band, words: words_in(counts, band) })
+  claim result.map(total => total.band) == Band.all
+  claim every total in result {
+    total.words == counts.filter(count => count.band == total.band).sum(count => count.words)
+  }
+
+  // No word is lost, or billed twice.
+  claim result.sum(total => total.words) == counts.sum(count => count.words)
+
+  proof bands_add_up(counts)
+  sums = Band.all.map(band => BandTotal { band, words: counts.sum(count => count.words_in(band)) })
+  prove sums.size == 5
+  prove sums == [sums[0], sums[1], sums[2], sums[3], sums[4]]
+  prove sums.sum(total => total.words)
+    == sums[0].words + sums[1].words + sums[2].words + sums[3].words + sums[4].words
+  prove sums[0].words == counts.sum(count => count.words_in(:exact))
+  prove sums[1].words == counts.sum(count => count.words_in(:high))
+  prove sums[2].words == counts.sum(count => count.words_in(:medium))
+  prove sums[3].words == counts.sum(count => count.words_in(:low))
+  prove sums[4].words == counts.sum(count => count.words_in(:unmatched))
+  sums
 }
 
-fn words_in(counts: [Count], band: Band) -> Int {
-  counts.sum(count => if count.band == band { count.words } else { 0 })
+fn Count.words_in(self, band: Band) -> Int {
+  if @band == band { @words } else { 0 }
+}
+
+proof fn bands_add_up(counts: [Count]) {
+  claim counts.sum(count => count.words)
+    == counts.sum(count => count.words_in(:exact))
+      + counts.sum(count => count.words_in(:high))
+      + counts.sum(count => count.words_in(:medium))
+      + counts.sum(count => count.words_in(:low))
+      + counts.sum(count => count.words_in(:unmatched))
 }
 
 pub type Change = moved | resized
@@ -42,6 +122,12 @@ fn change(before: Count, after: Count) -> Change? {
 // Returns the positions of the sentences that changed in this way.
 pub fn changed(before: [Count], after: [Count], kind: Change) -> List<Size> {
   require before.size == after.size
+  claim every at in 0..before.size {
+    result.has(at) == match kind {
+      :moved => before[at].band != after[at].band
+      :resized => before[at].band == after[at].band and before[at].words != after[at].words
+    }
+  }
 
   var positions = List<Size>()
   for at, count in before {

@@ -19,6 +19,18 @@ pub fn parse(file: Str) -> List<Sentence> {
 
 pub fn billable_words(sentence: Str) -> Words { split_words(tags.strip(sentence)) }
 
+// Adding or removing tags changes no word, even in the middle of one. Any other change of tags is a
+// series of those.
+pub proof fn tags_change_no_word(plain: Str, tagged: Str, before: [u8], markup: [u8], after: [u8]) {
+  require plain.bytes == before + after, tagged.bytes == before + markup + after
+  require tags.ends_outside_a_tag(before), tags.is_markup(markup)
+  claim if billable_words(tagged) returns with_tags {
+    if billable_words(plain) returns without_tags { with_tags == without_tags }
+  }
+
+  tags.markup_leaves_no_trace(before, markup, after)
+}
+
 // This follows the old module's idea of a word, so that only tags make the two counts differ in
 // size.
 fn split_words(plain: Str) -> Words {

@@ -41,13 +41,15 @@ fn edit_distance(a: [Text], b: [Text]) -> Int {
 
   var row = List.filled_by(b.size + 1, j => Int(j))
   for i, word in a {
-    invariant row.size == b.size + 1
     invariant every k in 0..=b.size { row[k] == distance(a, b, i, k) }
 
     var diagonal = row[0]
     row[0] = i + 1
     for j, other in b {
       invariant row.size == b.size + 1 and diagonal == distance(a, b, i, j)
+
+      // The row is overwritten in place, so it's new up to j, and still the previous one after
+      // that.
       invariant every k in 0..=j { row[k] == distance(a, b, i + 1, k) }
       invariant every k in j + 1..=b.size { row[k] == distance(a, b, i, k) }
 
@@ -86,11 +88,6 @@ pub proof fn score_is_limited(a: [Text], b: [Text], may_be_shared: fn(Text) -> B
   claim true_score(a, b) <= 100 * a.count(may_be_shared) / a.size
 
   kept_words_are_shared(a, b, a.size, b.size, may_be_shared)
-  longest = max(a.size, b.size)
-  kept = longest - distance(a, b, a.size, b.size)
-  share_grows(kept, longest, min(a.size, b.size), longest)
-  share_grows(kept, longest, b.count(may_be_shared), longest)
-  share_grows(kept, longest, a.count(may_be_shared), a.size)
 }
 
 proof fn kept_words_are_shared(
@@ -114,9 +111,4 @@ proof fn kept_words_are_shared(
     kept_words_are_shared(a, b, i - 1, j, may_be_shared)
     kept_words_are_shared(a, b, i, j - 1, may_be_shared)
   }
-}
-
-proof fn share_grows(part: Int, whole: Int, larger_part: Int, smaller_whole: Int) {
-  require 0 <= part <= larger_part, 0 < smaller_whole <= whole
-  claim 100 * part / whole <= 100 * larger_part / smaller_whole
 }

@@ -170,6 +170,5 @@ proof fn lacking_words_lowers_score(words: [Text], sorted: [Text], tried: Int, o
     likeness.score_is_limited(words, other, word => other.has(word))
     count_join(sorted[..tried], sorted[tried..], word => other.has(word))
     count_range(sorted[..tried], word => other.has(word))
-    prove words.count(word => other.has(word)) <= words.size - tried
   }
 }

@@ -104,8 +104,5 @@ proof fn strips_in_parts(before: [u8], after: [u8]) {
   claim ends_outside_a_tag(after)
     or scanned(before + after).kept == stripped(before) + scanned(after).kept
 
-  if after.size > 0 {
-    strips_in_parts(before, after[..after.size - 1])
-    prove (before + after)[..before.size + after.size - 1] == before + after[..after.size - 1]
-  }
+  if after.size > 0 { strips_in_parts(before, after[..after.size - 1]) }
 }

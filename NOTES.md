@@ -19,3 +19,17 @@
    edit distance.
 5. Every sentence that moved to a different rate is shown, beside the match that earned its discount.
 6. Both counts are priced by the old rate function.
+
+## Other rules
+- Blank lines are skipped. A line isn't split further, even if it has several full stops.
+- Words are parted by white space or an em dash, and have a letter or a number. `re-use` is one word.
+- Words are compared without regard to case, to how an accent is encoded, or to the punctuation
+  around them, other than `-`, `#` and `%`. So `Stop!` repeats `stop.`
+- A tag is `<name>`, `</name>`, `<name/>` or `<name attributes>`, or numbered, as `<1>` is. So
+  `<b and c>` is a tag, as in HTML. `{1}`, `[b]` and `&amp;` are ordinary text.
+- A tag that never ends is text. If one of its quotes never ends, so is the rest of the line.
+- The new score is the share of the longer sentence's words that need no edit, rounded down to a
+  whole percent. Swapping two words is two edits.
+- Of matches with the same score, the first is shown, and the memory comes before the job.
+- A line with no billable words, such as a lone tag, matches nothing in the new count.
+- The rate has at most six decimal places. Only the total price is rounded, with half a cent going up.

@@ -1,0 +1,2 @@
+Turn off the pump before you open the valve.
+Press Start to begin the cycle.

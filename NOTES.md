@@ -27,7 +27,11 @@
   around them, other than `-`, `#` and `%`. So `Stop!` repeats `stop.`
 - A tag is `<name>`, `</name>`, `<name/>` or `<name attributes>`, or numbered, as `<1>` is. So
   `<b and c>` is a tag, as in HTML. `{1}`, `[b]` and `&amp;` are ordinary text.
-- A tag that never ends is text. If one of its quotes never ends, so is the rest of the line.
+- In the new count, a tag is text if it or one of its quotes never ends. Later tags are still tags.
+- The new count reads the text around a tag as if that tag weren't there. So `<y and <b>z</b> >` is
+  all tags, as `<y and z >` is.
+- If a quote could belong to either of two tags, one after `=` begins the inner tag's value, and any
+  other ends the outer tag's. So `<a title="x <y z">` is a tag, and `<ph text="<a href=">` never ends.
 - The new score is the share of the longer sentence's words that need no edit, rounded down to a
   whole percent. Swapping two words is two edits.
 - Of matches with the same score, the first is shown, and the memory comes before the job.

@@ -57,8 +57,9 @@ hold or the old module's count is refused.
   sentence is paid as a repeat if, and only if, the same words came before in the same order.
 - The new count's match is the closest of those sentences by edit distance, and its score decides the
   band. No match of 75% or more is missed.
-- Adding or removing tags changes none of a sentence's words, even in the middle of a word. Which
-  spellings are tags is only tested, and so is a tag after text that begins like one, such as `x <y`.
+- Adding or removing tags changes none of a sentence's words, even in the middle of a word or after
+  text that begins like a tag. It leaves out a tag whose loose quote ends a value that was left open
+  before it, as in `<y a='1 <a href=it's>`. Which spellings are tags is only tested.
 - A sentence is picked as moved if, and only if, its band changed. Printing it is only tested.
 
 **Checked on every run:** the old module gives one count for each sentence, each of its matches is in

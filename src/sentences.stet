@@ -23,7 +23,7 @@ pub fn billable_words(sentence: Str) -> Words { split_words(tags.strip(sentence)
 // series of those.
 pub proof fn tags_change_no_word(plain: Str, tagged: Str, before: [u8], markup: [u8], after: [u8]) {
   require plain.bytes == before + after, tagged.bytes == before + markup + after
-  require tags.ends_outside_a_tag(before), tags.is_markup(markup)
+  require tags.is_markup(markup), not tags.ends_an_open_value(before, markup)
   claim if billable_words(tagged) returns with_tags {
     if billable_words(plain) returns without_tags { with_tags == without_tags }
   }

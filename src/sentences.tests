@@ -12,17 +12,31 @@ test "sentences keep their line numbers" {
   ]
 }
 
-table Piece | text: Str           | is_tag: Bool {
-  letter    | "a"                 | false
-  sigma     | "Σ"                 | false
-  accent    | "\u{301}"           | false
-  space     | " "                 | false
-  stop      | "."                 | false
-  quote     | "'"                 | false
-  less      | "<"                 | false
-  start     | "<b>"               | true
-  end       | "</b>"              | true
-  link      | `<a title="a > b">` | true
+test "a link after text that begins like a tag changes no word" {
+  words = billable_words(`If x <y set a="1 now and then stop`)
+  expect words.size == 9
+  expect billable_words(`If x <y set a="1 now and <a href="u">then</a> stop`) == words
+}
+
+table Piece   | text: Str               | is_tag: Bool {
+  letter      | "a"                     | false
+  sigma       | "Σ"                     | false
+  accent      | "\u{301}"               | false
+  space       | " "                     | false
+  stop        | "."                     | false
+  quote       | "'"                     | false
+  less        | "<"                     | false
+  greater     | ">"                     | false
+  double      | `"`                     | false
+  equals      | "="                     | false
+  like_name   | "<y "                   | false
+  like_value  | `<y a="`                | false
+  like_single | "<y a='"                | false
+  start       | "<b>"                   | true
+  end         | "</b>"                  | true
+  link        | `<a title="a > b">`     | true
+  single      | "<a href='u'>"          | true
+  holder      | `<ph text="<b> <c d"/>` | true
 }
 
 test "tags never change the words" (pieces: List<Piece>) {

@@ -1,5 +1,9 @@
 // Removes inline formatting tags, such as <b>, </b>, <x id="1"/> and <2>, in one pass over a line.
 // Text that only begins like a tag, as in "x <y" or "<ann@example.com>", is kept.
+//
+// A tag may be put anywhere, even in the middle of such text. So every `<` starts a new candidate,
+// and if that turns out to be a tag, the candidate before it carries on from where it was.
+part tags_model
 
 // How much of a tag has been read.
 type Place =
@@ -17,7 +21,6 @@ type Place =
 fn Place.after(self, byte: u8) -> Place {
   match (self, byte) {
     (:in_quotes(quote), _) => if byte == quote { :in_attributes } else { self }
-    (_, '<') => :opened
     (_, '>') => :outside
     (:opened, '/') => :end_opened
     (:opened | :end_opened | :in_name, 'a'..='z' | 'A'..='Z') => :in_name
@@ -36,73 +39,79 @@ fn Place.is_closed_by(self, byte: u8) -> Bool {
   byte == '>' and self is :in_name | :in_number | :self_closing | :in_attributes | :before_value
 }
 
+// A quote that neither begins nor ends a value, as in <a href=it's>.
+fn Place.is_loose_quote(self, byte: u8) -> Bool { self is :in_attributes and byte is '"' | '\'' }
+
+// Text that may yet turn out to be a tag. If it doesn't, its `<` rules out the candidates around it
+// too, back to the nearest one that has it in a quoted value.
+data Candidate {
+  start: Size,  // Where its `<` is in the text that's kept.
+  place: Place,
+  survivors: Size,  // How many candidates are left if it isn't a tag.
+}
+
 // A tag leaves nothing behind, not even a space, or marking up half a word would make two of it.
 pub fn strip(line: Str) -> Text {
   claim result.bytes == stripped(line.bytes)
 
-  // What follows the latest `<` is pending, since it may turn out to be a tag.
-  var kept = List<u8>(), pending = List<u8>(), place = Place.outside
+  var kept = List<u8>(), open = List<Candidate>()
   for at, byte in line.bytes {
-    invariant scanned(line.bytes[..at]) == Scan { kept, pending, place }
+    invariant scanned(line.bytes[..at]) == as_scan(kept, open)
 
-    next = place.after(byte)
-    if place.is_closed_by(byte) {
-      pending.clear()
-    } else {
-      if next is :opened {
-        kept.extend(pending)
-        pending.clear()
-      }
-
-      pending.push(byte)
-    }
-
-    place = next
+    read_byte(edit kept, edit open, byte)
   }
 
-  kept.extend(pending)
   kept.into_text() else panic("a tag begins and ends with ASCII, so no character is cut")
 }
 
-spec data Scan { kept: List<u8>, pending: List<u8>, place: Place }
+fn read_byte(edit kept: List<u8>, edit open: List<Candidate>, byte: u8) {
+  proved require as_scan(kept, open).is_valid()
+  claim as_scan(kept, open) == as_scan(old kept, old open).after(byte)
 
-spec fn scanned(line: [u8]) -> Scan {
-  byte = line.last() else return Scan { kept: [], pending: [], place: :outside }
-  scan = scanned(line[..line.size - 1])
-  place = scan.place.after(byte)
-  if scan.place.is_closed_by(byte) { return Scan { kept: scan.kept, pending: [], place } }
-  if place is :opened {
-    return Scan { kept: scan.kept + scan.pending, pending: [byte], place }
+  kept.push(byte)
+  if byte == '<' {
+    is_quoted = open.last() is some(outer) and outer.place is :in_quotes(_)
+    survivors = if is_quoted { open.size } else { open.last()?.survivors else 0 }
+    open.push(Candidate { start: kept.size - 1, place: :opened, survivors })
+    return
   }
 
-  Scan { kept: scan.kept, pending: scan.pending + [byte], place }
+  latest = open.pop() else return
+  if latest.place.is_closed_by(byte) {
+    kept.truncate(latest.start)
+    return
+  }
+
+  place = latest.place.after(byte)
+  around = if latest.survivors == 0 { Place.outside } else { open[latest.survivors - 1].place }
+  if place is :outside or (latest.place.is_loose_quote(byte) and around == :in_quotes(byte)) {
+    open.truncate(latest.survivors)
+    if latest.survivors > 0 { open[latest.survivors - 1].place = around.after(byte) }
+  } else {
+    open.push(Candidate { ..latest, place })
+  }
 }
 
-pub spec fn stripped(line: [u8]) -> [u8] { scanned(line).kept + scanned(line).pending }
+// What's left of a line without its tags.
+pub spec fn stripped(line: [u8]) -> [u8] { scanned(line).kept }
 
 // True of one tag, or of several in a row.
-pub spec fn is_markup(text: [u8]) -> Bool {
-  text.first() == '<' and stripped(text).size == 0 and ends_outside_a_tag(text)
-}
+pub spec fn is_markup(text: [u8]) -> Bool { stripped(text).size == 0 }
 
-pub spec fn ends_outside_a_tag(text: [u8]) -> Bool { scanned(text).place is :outside }
+// True if a loose quote in the markup would end a value that was left open before it, as in
+// <y a='1 <a href=it's>. That reads as one tag, just as <a title="if x <y then"> does.
+pub spec fn ends_an_open_value(before: [u8], markup: [u8]) -> Bool {
+  any at, byte in markup {
+    scanned(markup[..at]).place().is_loose_quote(byte)
+      and scanned(before).place_at(scanned(before).survivors()) == :in_quotes(byte)
+  }
+}
 
 pub proof fn markup_leaves_no_trace(before: [u8], markup: [u8], after: [u8]) {
-  require ends_outside_a_tag(before), is_markup(markup)
+  require is_markup(markup), not ends_an_open_value(before, markup)
   claim stripped(before + markup + after) == stripped(before + after)
 
-  strips_in_parts(before, markup)
-  strips_in_parts(before + markup, after)
-  strips_in_parts(before, after)
-}
-
-proof fn strips_in_parts(before: [u8], after: [u8]) {
-  require ends_outside_a_tag(before)
-  claim stripped(before + after) == stripped(before) + stripped(after)
-  claim scanned(before + after).place == scanned(after).place
-  claim ends_outside_a_tag(after) or scanned(before + after).pending == scanned(after).pending
-  claim ends_outside_a_tag(after)
-    or scanned(before + after).kept == stripped(before) + scanned(after).kept
-
-  if after.size > 0 { strips_in_parts(before, after[..after.size - 1]) }
+  scans_on_top(before, markup, markup.size)
+  prove scanned(before + markup) == scanned(before)
+  carries_on_alike(before + markup, before, after)
 }

@@ -9,6 +9,13 @@ table Tag       | text: Str {
   prefixed      | "<w:r-1_x>"
   attributes    | `<a href=/x?y=1 download title = "it's é">`
   brackets      | `<ph text="<b>" note='1 > 0'/>`
+  link          | `<a href="u">`
+  single_quoted | "<a href='u'>"
+  greater       | `<a title="> 1" note='>'>`
+  less          | `<img alt="<< Back, if 1 < 2">`
+  comparison    | `<a title="if a <b or c <d then it's small" href="u">`
+  address       | `<a title="Ann <ann@example.com>">`
+  holds_a_link  | `<ph text="<a href='u'>"/>`
 }
 
 const plain_texts: List<Text> = [
@@ -19,6 +26,9 @@ const plain_texts: List<Text> = [
   "<ann@example.com> <https://example.com>",
   "<> </> <<>> <é>",
   "an unfinished <b",
+  `If x <y set a="1 now and then stop`,
+  "If x <y set a='1 now and then stop if z > 2",
+  `If x <y set a="1" and b = '2', or if x <z set a="3`,
 ]
 
 test "text that only looks like a tag is kept" {
@@ -33,6 +43,26 @@ test "a tag leaves no trace, wherever it's put" {
       expect strip("{before}{tag}{text[before.size..]}{tag}") == text
     }
   }
+}
+
+test "a tag inside another leaves no trace either" {
+  outer = each(Tag.all).text
+  for inner in Tag.all {
+    for size in 0..=outer.size {
+      before = outer.first_bytes(size)
+      expect strip("a{before}{inner.text}{outer[before.size..]}b") == "ab"
+    }
+  }
+}
+
+test "a loose quote is part of a tag, unless it ends a value around that tag" {
+  expect strip(`x <y <a href=it's>z`) == "x <y z"
+  expect strip(`x <y a="1 <a href=it's>z`) == `x <y a="1 z`
+  expect strip(`x <y a='1 <a href=it's>z`) == "x z"
+}
+
+test "a tag is text if a tag in one of its values opens a quote that never ends" {
+  expect strip(`<ph text="<a href=">x<b>`) == `<ph text="<a href=">x`
 }
 
 test "any line can be stripped" (line: Text) { expect strip(line).size <= line.size }

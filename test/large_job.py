@@ -32,3 +32,7 @@ assert new_totals([], ["Close the lid."] * 50_000) == [3 * 49_999, 0, 0, 0, 3]
 
 # Long lines of tags that never end.
 assert new_totals([], ["<" * 1_000_000, "<a b='" * 100_000]) == [0, 0, 0, 0, 100_001]
+
+# Tags that are nested deeply, and text that only begins like that.
+nested = ["<" * 300_000 + "b>" * 300_000 + "one", "<" * 300_000 + "a " + '"' * 300_000]
+assert new_totals([], nested) == [0, 0, 0, 0, 2]

@@ -23,12 +23,17 @@ pub fn billable_words(sentence: Str) -> Words { split_words(tags.strip(sentence)
 // series of those.
 pub proof fn tags_change_no_word(plain: Str, tagged: Str, before: [u8], markup: [u8], after: [u8]) {
   require plain.bytes == before + after, tagged.bytes == before + markup + after
-  require tags.is_markup(markup), not tags.ends_an_open_value(before, markup)
+  require tags.is_well_formed(markup)
+    or (tags.is_markup(markup) and not tags.ends_an_open_value(before, markup))
   claim if billable_words(tagged) returns with_tags {
     if billable_words(plain) returns without_tags { with_tags == without_tags }
   }
 
-  tags.markup_leaves_no_trace(before, markup, after)
+  if tags.is_well_formed(markup) {
+    tags.a_tag_leaves_no_trace(before, markup, after)
+  } else {
+    tags.markup_leaves_no_trace(before, markup, after)
+  }
 }
 
 // This follows the old module's idea of a word, so that only tags make the two counts differ in

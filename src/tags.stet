@@ -3,7 +3,7 @@
 //
 // A tag may be put anywhere, even in the middle of such text. So every `<` starts a new candidate,
 // and if that turns out to be a tag, the candidate before it carries on from where it was.
-part tags_model
+part tags_grammar, tags_model
 
 // How much of a tag has been read.
 type Place =
@@ -28,7 +28,7 @@ fn Place.after(self, byte: u8) -> Place {
     (:in_name, '0'..='9' | ':' | '_' | '-') => :in_name
     (:in_name | :in_number, '/') => :self_closing
     (:in_name, ' ' | '\t') => :in_attributes
-    (:in_attributes, '=') | (:before_value, ' ' | '\t') => :before_value
+    (:in_attributes, '=') | (:before_value, '=' | ' ' | '\t') => :before_value
     (:before_value, '"' | '\'') => :in_quotes(byte)
     (:in_attributes | :before_value, _) => :in_attributes
     else => :outside

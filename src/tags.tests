@@ -12,6 +12,7 @@ table Tag       | text: Str {
   link          | `<a href="u">`
   single_quoted | "<a href='u'>"
   greater       | `<a title="> 1" note='>'>`
+  two_equals    | `<if test==">">`
   less          | `<img alt="<< Back, if 1 < 2">`
   comparison    | `<a title="if a <b or c <d then it's small" href="u">`
   address       | `<a title="Ann <ann@example.com>">`

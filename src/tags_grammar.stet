@@ -1,0 +1,155 @@
+// What a well-formed tag is, said without the scanner. The other claims take the scanner's word for
+// what markup is, so they'd also hold of one that removed nothing, or everything.
+part of tags
+
+// <b>, </b>, <br/>, <12> or <a href="u" download>. As in XML, it has no second `<`.
+pub spec fn is_well_formed(tag: [u8]) -> Bool {
+  tag.size >= 3
+    and tag[0] == '<'
+    and tag[tag.size - 1] == '>'
+    and not tag[1..].has('<')
+    and is_body(tag[if tag[1] == '/' { 2 } else { 1 }..tag.size - 1])
+}
+
+spec fn is_body(text: [u8]) -> Bool {
+  match text.first() {
+    some('0'..='9') => ends_number(text[1..])
+    some('a'..='z' | 'A'..='Z') => ends_name(text[1..])
+    else => false
+  }
+}
+
+spec fn ends_number(text: [u8]) -> Bool {
+  match text.first() {
+    none => true
+    some('0'..='9') => ends_number(text[1..])
+    else => text == ['/']
+  }
+}
+
+spec fn ends_name(text: [u8]) -> Bool {
+  match text.first() {
+    none => true
+    some('a'..='z' | 'A'..='Z' | '0'..='9' | ':' | '_' | '-') => ends_name(text[1..])
+    some(' ' | '\t') => is_attributes(text[1..], false)
+    else => text == ['/']
+  }
+}
+
+// Each quote begins a value after an `=`, or is part of one.
+spec fn is_attributes(text: [u8], follows_equals: Bool) -> Bool {
+  decreases text.size
+
+  first = text.first() else return true
+  rest = text[1..]
+  match first {
+    '>' => false
+    '"' | '\'' => follows_equals and ends_value(rest, first)
+    ' ' | '\t' => is_attributes(rest, follows_equals)
+    else => is_attributes(rest, first == '=')
+  }
+}
+
+spec fn ends_value(text: [u8], quote: u8) -> Bool {
+  decreases text.size
+
+  first = text.first() else return false
+  if first == quote { is_attributes(text[1..], false) } else { ends_value(text[1..], quote) }
+}
+
+// A well-formed tag can go anywhere, whatever is around it.
+pub proof fn a_tag_leaves_no_trace(before: [u8], tag: [u8], after: [u8]) {
+  require is_well_formed(tag)
+  claim stripped(before + tag + after) == stripped(before + after)
+
+  start = if tag[1] == '/' { before + ['<'] + ['/'] } else { before + ['<'] }
+  body = tag[if tag[1] == '/' { 2 } else { 1 }..tag.size - 1]
+  reads_one_more(before, '<')
+  reads_one_more(before + ['<'], '/')
+  reads_to_the_end(scanned(before), start, body)
+  prove before + tag == start + body + ['>']
+  carries_on_alike(before + tag, before, after)
+}
+
+// Nothing is lost before a line's first `<`, or after its last `>`.
+pub proof fn text_around_tags_is_kept(before: [u8], middle: [u8], after: [u8]) {
+  require not before.has('<'), not after.has('>')
+  claim stripped(before + middle + after) == before + stripped(middle) + after
+
+  keeps_the_start(before, middle)
+  keeps_the_end(before + middle, after)
+}
+
+spec fn Place.is_completed_by(self, rest: [u8]) -> Bool {
+  match self {
+    :outside => false
+    :opened | :end_opened => is_body(rest)
+    :in_name => ends_name(rest)
+    :in_number => ends_number(rest)
+    :self_closing => rest.size == 0
+    :in_attributes => is_attributes(rest, false)
+    :before_value => is_attributes(rest, true)
+    :in_quotes(quote) => ends_value(rest, quote)
+  }
+}
+
+proof fn follows_the_grammar(place: Place, rest: [u8]) {
+  require rest.size > 0, place.is_completed_by(rest)
+  claim place.after(rest[0]).is_completed_by(rest[1..]) and not place.is_closed_by(rest[0]) by {
+    cases place
+  }
+}
+
+proof fn reads_one_more(done: [u8], byte: u8) {
+  claim scanned(done + [byte]) == scanned(done).after(byte)
+}
+
+proof fn reads_to_the_end(outer: Scan, done: [u8], rest: [u8]) {
+  require outer.kept.is_prefix_of(scanned(done).kept)
+  require scanned(done).open
+    == outer.open + [
+      Opening {
+        start: outer.kept.size,
+        place: scanned(done).place(),
+        survivors: outer.survivors(),
+      },
+    ]
+  require scanned(done).place().is_completed_by(rest), not rest.has('<')
+  claim scanned(done + rest + ['>']) == outer
+  decreases rest.size
+
+  reads_one_more(done, rest.first() else '>')
+  if rest.first() is some(byte) {
+    follows_the_grammar(scanned(done).place(), rest)
+    prove scanned(done + [byte]) == scanned(done).advanced(outer.open.size + 1, byte)
+    reads_to_the_end(outer, done + [byte], rest[1..])
+    prove done + [byte] + rest[1..] == done + rest
+  }
+}
+
+proof fn keeps_the_start(before: [u8], rest: [u8]) {
+  require not before.has('<')
+  claim scanned(before + rest) == Scan { kept: before, open: [] }.under(scanned(rest))
+  decreases before.size + rest.size
+
+  if rest.last() is some(byte) {
+    keeps_the_start(before, rest[..rest.size - 1])
+    reads_one_more(before + rest[..rest.size - 1], byte)
+    steps_after_text(before, scanned(rest[..rest.size - 1]), byte)
+  } else if before.size > 0 {
+    keeps_the_start(before[..before.size - 1], [])
+  }
+}
+
+proof fn steps_after_text(kept: [u8], inner: Scan, byte: u8) {
+  require inner.is_valid(), Scan { kept, open: [] }.under(inner).is_valid()
+  claim Scan { kept, open: [] }.under(inner).after(byte)
+    == Scan { kept, open: [] }.under(inner.after(byte))
+}
+
+proof fn keeps_the_end(done: [u8], rest: [u8]) {
+  require not rest.has('>')
+  claim stripped(done + rest) == stripped(done) + rest
+
+  if rest.size > 0 { keeps_the_end(done, rest[..rest.size - 1]) }
+}

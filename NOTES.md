@@ -25,6 +25,7 @@
 - Words are parted by white space or an em dash, and have a letter or a number. `re-use` is one word.
 - Words are compared without regard to case, to how an accent is encoded, or to the punctuation
   around them, other than `-`, `#` and `%`. So `Stop!` repeats `stop.`
+- In the new count, a byte-order mark is ignored wherever it is in a word.
 - A tag is `<name>`, `</name>`, `<name/>` or `<name attributes>`, or numbered, as `<1>` is. So
   `<b and c>` is a tag, as in HTML. `{1}`, `[b]` and `&amp;` are ordinary text.
 - In the new count, a tag is text if it or one of its quotes never ends. Later tags are still tags.

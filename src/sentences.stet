@@ -39,7 +39,8 @@ pub proof fn tags_change_no_word(plain: Str, tagged: Str, before: [u8], markup: 
 // This follows the old module's idea of a word, so that only tags make the two counts differ in
 // size.
 fn split_words(plain: Str) -> Words {
-  normalized = unicode.nfc(unicode.lower(plain))
+  // A file's byte-order mark is still here if a tag was put in front of it.
+  normalized = unicode.nfc(unicode.lower(plain.replace("\u{feff}", "")))
   unicode
     .split_where(normalized, c => c.is_space() or c == '—')
     .filter(piece => piece.char_list().any(is_letter_or_number))

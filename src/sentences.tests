@@ -12,6 +12,10 @@ test "sentences keep their line numbers" {
   ]
 }
 
+test "a tag in front of a file's byte-order mark changes no word" {
+  expect parse("<p>\u{feff}«One» more.</p>")[0].words == ["one", "more"]
+}
+
 test "a link after text that begins like a tag changes no word" {
   words = billable_words(`If x <y set a="1 now and then stop`)
   expect words.size == 9

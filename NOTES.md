@@ -4,6 +4,10 @@
 - **Is there a real old module?** None was supplied, so legacy/quoting.py was written first, from
   SPEC.md's description. Its bands and their shares of the rate are usual ones in the trade, and
   not the owner's. It compares a sentence with the memory only, and never with the rest of the job.
+- **Should the old module read broken markup as the new count does?** It's left as it was, since it
+  stands for what was quoted before. It takes `<a href="u>` as a tag, though the quote never ends. It
+  also lets a tag's quote end one in the text before it, as in `x <y a="1 <a href="u">`, which rule 3
+  forbids the new count to do.
 - **Is `<br/>` a formatting tag?** It's taken as one. No tag may change the count, so no tag parts
   two words, and `one<br/>two` is one word. `one <br/>two` is two.
 - **Should a repeat within the job have its own rate?** The old rate function has none, so it's paid

@@ -1,4 +1,5 @@
 import ./matching { Match }
+import ./tags
 
 fn counted(memory: Str, job: Str) -> List<Count> {
   old_count(sentences.parse(memory), sentences.parse(job))
@@ -35,6 +36,109 @@ table Piece | text: Str {
 test "both counts find as many words where there are no tags" (pieces: List<Piece>) {
   job = sentences.parse(pieces.map(piece => piece.text).join(""))
   expect old_count([], job).map(count => count.words) == job.map(sentence => sentence.words.size)
+}
+
+// To the old module, only a tag is one word that's apart from the letters that it touches.
+fn is_old_tag(spelling: Str) -> Bool {
+  count = Quoting.count(["x {spelling} x"], ["x{spelling}x"])[0]
+  count.words == 3 and count.band == :exact
+}
+
+fn is_new_tag(spelling: Str) -> Bool { tags.strip(spelling).is_empty() }
+
+// The two differ on a quote that never ends, so such a spelling is compared with that quote ended.
+fn agree_on(spelling: Str) -> Bool {
+  for ending in ["", `">`, "'>"] {
+    if is_new_tag(spelling + ending) { return is_old_tag(spelling + ending) }
+  }
+
+  not is_old_tag(spelling)
+}
+
+// These reach every part of a tag, and the endings tell any two parts apart.
+const tag_starts: List<Text> = [
+  "<",
+  "</",
+  "<a",
+  "</a",
+  "<1",
+  "<a/",
+  "<1/",
+  "<a b",
+  "<a b=",
+  "<a b= ",
+  `<a b="`,
+  "<a b='",
+  `<a b="c"`,
+]
+
+const tag_endings: List<Text> = [
+  ">",
+  "/>",
+  "1>",
+  "a>",
+  "/a>",
+  "->",
+  "!>",
+  `">`,
+  "'>",
+  `">">`,
+  "'>'>",
+  `=">">`,
+]
+
+test "both counts take the same spellings as tags, whichever character comes next" {
+  start = each(tag_starts)
+  chars = List.filled_by(128, code => Char(u8(code))) + "é٣\u{a0}".char_list()
+
+  // A second `<` has its own tests, below.
+  for char in chars.filter(char => char != '<') {
+    spellings = tag_endings.map(ending => "{start}{char}{ending}")
+    expect spellings.filter(spelling => not agree_on(spelling)) == []
+  }
+}
+
+table TagPiece | text: Str {
+  letter       | "a"
+  digit        | "1"
+  space        | " "
+  slash        | "/"
+  equals       | "="
+  double       | `"`
+  single       | "'"
+  greater      | ">"
+  value        | ` b="c > d"`
+}
+
+type TagPieces = List<TagPiece> where it.size <= 12
+
+test "both counts take the same longer spellings as tags" (pieces: TagPieces) {
+  body = pieces.map(piece => piece.text).join("")
+  for start in ["<", "<a "] { expect agree_on("{start}{body}>") }
+}
+
+const value_pieces: List<Text> = ["", "<", ">", "/", "'", "<b", " c"]
+
+test "both counts let a quoted value hold what looks like a tag" {
+  start = each(value_pieces) + each(value_pieces)
+  for third in value_pieces {
+    for fourth in value_pieces {
+      spelling = "<a title=\"{start}{third}{fourth}\">"
+      expect is_old_tag(spelling) and is_new_tag(spelling)
+    }
+  }
+}
+
+test "the counts differ on a quote that never ends, and on a tag inside what begins like one" {
+  for (line, old_words, new_words) in [
+    (`<a href="u>`, 1, 2),
+    (`If x <y set a="1 now and <a href="u">then</a> stop`, 6, 9),
+    ("<y and <b>z</b> >", 5, 0),
+    (`<ph text="<a href=">`, 1, 3),
+  ] {
+    expect (counted("", line)[0].words, sentences.billable_words(line).size)
+      == (old_words, new_words)
+  }
 }
 
 test "an answer that doesn't fit is refused" {

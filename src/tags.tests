@@ -1,3 +1,5 @@
+import ./old_module { Quoting }
+
 table Tag       | text: Str {
   start         | "<b>"
   end           | "</b>"
@@ -54,6 +56,10 @@ test "a tag inside another leaves no trace either" {
       expect strip("a{before}{inner.text}{outer[before.size..]}b") == "ab"
     }
   }
+}
+
+test "the old module bills each of these tags as one word" {
+  expect Quoting.count([], ["x{each(Tag.all).text}x"])[0].words == 3
 }
 
 test "a loose quote is part of a tag, unless it ends a value around that tag" {

@@ -7,17 +7,40 @@ pub data Sentence { line: Int, text: Text, words: Words }
 
 // Each line that isn't blank is a sentence.
 pub fn parse(file: Str) -> List<Sentence> {
+  claim result.map(sentence => sentence.line - 1)
+    == range_list(0, file.lines().size).filter(index => not is_blank(file.lines()[index]))
+  claim every sentence in result {
+    file.lines().get(sentence.line - 1) is some(line)
+      and sentence.text == unicode.trim(line)
+      and sentence.words == billable_words(line)
+  }
+
   var sentences = List<Sentence>()
   for index, line in file.lines() {
     text = unicode.trim(line)
     if text.is_empty() { continue }
-    sentences.push(Sentence { line: index + 1, text, words: billable_words(text) })
+    sentences.push(Sentence { line: index + 1, text, words: billable_words(line) })
   }
 
   sentences
 }
 
-pub fn billable_words(sentence: Str) -> Words { split_words(tags.strip(sentence)) }
+fn is_blank(line: Str) -> Bool { unicode.trim(line).is_empty() }
+
+pub fn billable_words(line: Str) -> Words { split_words(unicode.trim(tags.strip(line))) }
+
+// No word is lost with the lines that `parse` skips.
+pub proof fn a_blank_line_has_no_words(line: Str) {
+  require is_blank(line)
+  claim if billable_words(line) returns words { words.size == 0 }
+
+  prove not line.bytes.has('<')
+
+  tags.text_around_tags_is_kept(line.bytes, [], [])
+  prove tags.stripped(line.bytes) == line.bytes
+  prove if tags.strip(line) returns plain { plain == line }
+  prove if tags.strip(line) returns plain { is_blank(plain) }
+}
 
 // Adding or removing tags changes no word, even in the middle of one. Any other change of tags is a
 // series of those.
@@ -39,6 +62,8 @@ pub proof fn tags_change_no_word(plain: Str, tagged: Str, before: [u8], markup: 
 // This follows the old module's idea of a word, so that only tags make the two counts differ in
 // size.
 fn split_words(plain: Str) -> Words {
+  claim if plain.is_empty() { result.is_empty() }
+
   // A file's byte-order mark is still here if a tag was put in front of it.
   normalized = unicode.nfc(unicode.lower(plain.replace("\u{feff}", "")))
   unicode

@@ -5,17 +5,31 @@ import ./likeness { Percent }
 import ./old_module { Price, Quoting, Rate }
 import ./sentences { Sentence }
 
-pub data Quote { counts: List<Count>, totals: List<BandTotal>, price: Price }
+pub type Quote {
+  pub readonly counts: List<Count>,
+  pub readonly totals: List<BandTotal>,
+  pub readonly price: Price,
+}
+  claim counts.are_totals(@totals, @counts)
+  claim @totals.sum(total => total.words) == @counts.sum(count => count.words)
 
-pub fn Quote.words(self) -> Int { @totals.sum(total => total.words) }
+pub fn Quote.words(self) -> Int {
+  claim result == @counts.sum(count => count.words)
 
-pub data Comparison {
-  memory: List<Sentence>,
-  job: List<Sentence>,
-  before: Quote,
-  after: Quote,
+  @totals.sum(total => total.words)
+}
+
+pub type Comparison {
+  pub readonly memory: List<Sentence>,
+  pub readonly job: List<Sentence>,
+  pub readonly before: Quote,
+  pub readonly after: Quote,
   percents_paid: List<Percent>,  // In the order of Band.all.
 }
+  claim @before.counts.size == @job.size
+  claim counts.is_recount(@after.counts, @memory, @job)
+  // The new count's bands hold each of the job's billable words once.
+  claim @after.totals.sum(total => total.words) == @job.sum(sentence => sentence.words.size)
 
 fn quote(take counted: List<Count>, rate: Rate) -> Quote {
   totals = counts.totals(counted)
@@ -24,6 +38,20 @@ fn quote(take counted: List<Count>, rate: Rate) -> Quote {
 }
 
 pub fn compare(take memory: List<Sentence>, take job: List<Sentence>, rate: Rate) -> Comparison {
+  claim if succeeds { result.memory == old memory and result.job == old job }
+  claim if succeeds {
+    old_module.has_counted(result.memory, result.job, result.before.counts)
+  }
+
+  // Both counts are priced by the old rate function.
+  claim if succeeds {
+    old_module.has_priced(result.before.totals, rate, result.before.price)
+  }
+
+  claim if succeeds {
+    old_module.has_priced(result.after.totals, rate, result.after.price)
+  }
+
   before = quote(old_module.old_count(memory, job), rate)
   after = quote(counts.recount(memory, job), rate)
   percents_paid = Band.all.map(band => Quoting.percent_paid(band))

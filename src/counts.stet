@@ -31,9 +31,13 @@ proof fn only_repeats_are_exact(count: Count, words: Words, seen: [Words]) {
   }
 }
 
+pub spec fn is_recount(counts: [Count], memory: [Sentence], job: [Sentence]) -> Bool {
+  counts.size == job.size
+    and every at in 0..job.size { is_fair(counts[at], job[at].words, earlier(memory, job, at)) }
+}
+
 pub fn recount(memory: [Sentence], job: [Sentence]) -> List<Count> {
-  claim result.size == job.size
-  claim every at in 0..job.size { is_fair(result[at], job[at].words, earlier(memory, job, at)) }
+  claim is_recount(result, memory, job)
 
   // No discount comes from a later sentence, or from the sentence itself.
   claim every at, count in result {
@@ -71,12 +75,15 @@ pub fn recount(memory: [Sentence], job: [Sentence]) -> List<Count> {
 
 pub data BandTotal { band: Band, words: Int }
 
-// Returns a total for each band, in the order of Band.all.
-pub fn totals(counts: [Count]) -> List<BandTotal> {
-  claim result.map(total => total.band) == Band.all
-  claim every total in result {
+// There's a total for each band, in the order of Band.all.
+pub spec fn are_totals(sums: [BandTotal], counts: [Count]) -> Bool {
+  sums.map(total => total.band) == Band.all and every total in sums {
     total.words == counts.filter(count => count.band == total.band).sum(count => count.words)
   }
+}
+
+pub fn totals(counts: [Count]) -> List<BandTotal> {
+  claim are_totals(result, counts)
 
   // No word is lost, or billed twice.
   claim result.sum(total => total.words) == counts.sum(count => count.words)

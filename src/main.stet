@@ -20,7 +20,25 @@ Options is cli.Cli {
 
 fn read_sentences(file: cli.File) -> List<Sentence> { sentences.parse(io.read_text(file.path())) }
 
+spec fn was_read(file: cli.File, found: [Sentence]) -> Bool {
+  any io.read_text(path, _) returned text { path == file.path() and sentences.parse(text) == found }
+}
+
 fn run(options: Options) {
+  // It prints just the report that compares the files that were named, at the rate that was given.
+  claim if succeeds {
+    any comparison.compare(_, _, rate) returned compared {
+      rate == options.rate
+        and was_read(options.job, compared.job)
+        and (if options.memory is some(file) {
+          was_read(file, compared.memory)
+        } else {
+          compared.memory.is_empty()
+        })
+        and io.printed() == report.text(compared).bytes
+    }
+  }
+
   job = read_sentences(options.job)
   memory = if options.memory is some(file) { read_sentences(file) } else { [] }
   io.write_stdout(report.text(comparison.compare(memory, job, options.rate)))

@@ -20,9 +20,27 @@ pub port Quoting {
   percent_paid(band: Band) readonly -> Percent
 }
 
+// True if the old module gave these counts for this memory and job, with their tags.
+pub spec fn has_counted(memory: [Sentence], job: [Sentence], counted: [Count]) -> Bool {
+  any Quoting.count(entries, lines) returned answer {
+    entries == memory.map(entry => entry.text)
+      and lines == job.map(sentence => sentence.text)
+      and answer == counted
+  }
+}
+
+// True if the old rate function gave this price for these totals at this rate.
+pub spec fn has_priced(totals: [BandTotal], rate: Rate, price: Price) -> Bool {
+  any Quoting.price(asked_totals, asked_rate) returned answer {
+    asked_totals == totals and asked_rate == rate and answer == price
+  }
+}
+
 // Returns the old count of each sentence in the job. Nothing is proved about Python, so its answer
 // is checked, which also notices if a score's band there is no longer its band here.
 pub fn old_count(memory: [Sentence], job: [Sentence]) -> List<Count> {
+  claim if succeeds { result.size == job.size and has_counted(memory, job, result) }
+
   answer = Quoting.count(memory.map(entry => entry.text), job.map(sentence => sentence.text))
   if answer.size != job.size or not answer.all(count => is_consistent(count, memory.size)) {
     fail Problem.wrong_count

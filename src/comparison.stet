@@ -59,3 +59,32 @@ pub fn compare(take memory: List<Sentence>, take job: List<Sentence>, rate: Rate
 }
 
 pub fn Comparison.percent_paid(self, band: Band) -> Percent { @percents_paid[Int(band)] }
+
+// Changing the tags of a whole job and its memory changes no sentence's size or band in the new
+// count. So the rate function is given the same totals to price.
+pub proof fn tags_change_no_total(
+  a: Comparison,
+  b: Comparison,
+  memories: (Str, Str),
+  jobs: (Str, Str),
+) {
+  require a.memory == sentences.parse(memories.0), a.job == sentences.parse(jobs.0)
+  require b.memory == sentences.parse(memories.1), b.job == sentences.parse(jobs.1)
+  require sentences.differ_only_in_tags(memories.0, memories.1)
+  require sentences.differ_only_in_tags(jobs.0, jobs.1)
+  claim counts.billing(a.after.counts) == counts.billing(b.after.counts)
+  claim a.after.totals == b.after.totals
+
+  sentences.tags_change_no_wording(memories.0, memories.1)
+  sentences.tags_change_no_wording(jobs.0, jobs.1)
+  counts.wording_decides_billing(a.recount(), b.recount(), a.job.size, b.job.size)
+  prove counts.billing(a.after.counts) == counts.billing(b.after.counts)
+  prove every at, total in a.after.totals { b.after.totals[at] == total } by {
+    counts.billing_decides_total(a.after.counts, total.band)
+    counts.billing_decides_total(b.after.counts, total.band)
+  }
+}
+
+spec fn Comparison.recount(self) -> counts.Recount {
+  counts.Recount { memory: @memory, job: @job, counts: @after.counts }
+}

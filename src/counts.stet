@@ -1,4 +1,6 @@
 // The new count, and the totals that either count is priced by.
+part counts_wording
+
 import ./bands { Band }
 import ./likeness
 import ./matching { Match, Seen }

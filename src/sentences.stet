@@ -5,6 +5,11 @@ import ./tags
 pub type Words = List<Text>
 pub data Sentence { line: Int, text: Text, words: Words }
 
+// The words of each sentence that has any.
+pub spec fn wording(sentences: [Sentence]) -> [Words] {
+  sentences.map(sentence => sentence.words).filter(words => words.size > 0)
+}
+
 // Each line that isn't blank is a sentence.
 pub fn parse(file: Str) -> List<Sentence> {
   claim result.map(sentence => sentence.line - 1)
@@ -15,11 +20,23 @@ pub fn parse(file: Str) -> List<Sentence> {
       and sentence.words == billable_words(line)
   }
 
+  // No word is lost with the lines that are skipped.
+  claim wording(result) == file.lines().map(billable_words).filter(words => words.size > 0)
+  claim every line in file.lines() { billable_words(line) returns _ }
+
   var sentences = List<Sentence>()
   for index, line in file.lines() {
-    text = unicode.trim(line)
-    if text.is_empty() { continue }
-    sentences.push(Sentence { line: index + 1, text, words: billable_words(line) })
+    invariant every done in 0..index { billable_words(file.lines()[done]) returns _ }
+    invariant wording(sentences)
+      == file.lines()[..index].map(billable_words).filter(words => words.size > 0)
+
+    words = billable_words(line)
+    if is_blank(line) {
+      proof a_blank_line_has_no_words(line)
+      continue
+    }
+
+    sentences.push(Sentence { line: index + 1, text: unicode.trim(line), words })
   }
 
   sentences
@@ -29,8 +46,7 @@ fn is_blank(line: Str) -> Bool { unicode.trim(line).is_empty() }
 
 pub fn billable_words(line: Str) -> Words { split_words(unicode.trim(tags.strip(line))) }
 
-// No word is lost with the lines that `parse` skips.
-pub proof fn a_blank_line_has_no_words(line: Str) {
+proof fn a_blank_line_has_no_words(line: Str) {
   require is_blank(line)
   claim if billable_words(line) returns words { words.size == 0 }
 
@@ -56,6 +72,24 @@ pub proof fn tags_change_no_word(plain: Str, tagged: Str, before: [u8], markup: 
     tags.a_tag_leaves_no_trace(before, markup, after)
   } else {
     tags.markup_leaves_no_trace(before, markup, after)
+  }
+}
+
+pub spec fn differ_only_in_tags(a: Str, b: Str) -> Bool {
+  a.lines().size == b.lines().size and every at, line in a.lines() {
+    tags.stripped(line.bytes) == tags.stripped(b.lines()[at].bytes)
+  }
+}
+
+// The files may have different numbers of sentences, since a tag makes one of a blank line.
+pub proof fn tags_change_no_wording(a: Str, b: Str) {
+  require differ_only_in_tags(a, b)
+  claim if parse(a) returns from_a {
+    if parse(b) returns from_b { wording(from_a) == wording(from_b) }
+  }
+
+  prove if parse(a) returns _ and parse(b) returns _ {
+    a.lines().map(billable_words) == b.lines().map(billable_words)
   }
 }
 

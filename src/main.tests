@@ -1,5 +1,7 @@
 // These run the real main, with the real Python module, on a simulated machine.
 import server/scenarios { CommandResult, run_command, write_file }
+import ./drafts { Drafts }
+import ./plain_report
 
 fn with_files(memory: Str, job: Str, scene: fn()) {
   scenarios.run(main, autostart: false, files: [("memory", memory), ("job", job)], scene)
@@ -43,6 +45,18 @@ test "both counts are priced, and the moved sentences are shown beside their mat
     """
   with_files(dog_memory, dog_job, () => {
     expect run_command("job --memory memory --rate 0.10") == CommandResult { stdout: expected }
+  })
+}
+
+test "the report says what a plain version's does" (memory: Drafts, job: Drafts, rate_cents: u8)
+    with scenarios {
+  with_files(plain_report.file_text(memory), plain_report.file_text(job), () => {
+    ran = run_command(
+      "job --memory memory --rate {rate_cents / 100}.{(rate_cents % 100).zero_pad(2)}"
+    )
+    expect ran.exit_code == 0 and ran.stderr == ""
+    squeezed = ran.stdout.lines().map(line => line.words().list().join(" ") + "\n").join("")
+    expect squeezed == plain_report.report(memory, job, rate_cents)
   })
 }
 

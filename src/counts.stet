@@ -134,6 +134,9 @@ pub fn changed(before: [Count], after: [Count], kind: Change) -> List<Size> {
     }
   }
 
+  // None is listed twice.
+  claim every i in 1..result.size { result[i - 1] < result[i] }
+
   var positions = List<Size>()
   for at, count in before {
     if change(count, after[at]) == kind { positions.push(at) }

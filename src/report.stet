@@ -7,6 +7,13 @@ import ./old_module { Amount }
 import ./sentences { Sentence }
 
 pub fn text(compared: Comparison) -> Text {
+  // Every sentence that moved to a different rate is shown.
+  claim every at in 0..compared.job.size {
+    if compared.before.counts[at].band != compared.after.counts[at].band {
+      result.contains(entry(compared, at))
+    }
+  }
+
   summary(compared) + section(compared, :moved) + section(compared, :resized)
 }
 
@@ -43,9 +50,20 @@ table heading(kind: Change) -> Str {
 }
 
 fn section(compared: Comparison, kind: Change) -> Text {
+  claim every at in counts.changed(compared.before.counts, compared.after.counts, kind) {
+    result.contains(entry(compared, at))
+  }
+
   positions = counts.changed(compared.before.counts, compared.after.counts, kind)
   var out = "\n{heading(kind)}: {positions.size}\n"
-  for at in positions { out.add(entry(compared, at)) }
+  for done, at in positions {
+    invariant every i in 0..done {
+      entry(compared, positions[i]) returns _ and out.contains(entry(compared, positions[i]))
+    }
+
+    out.add(entry(compared, at))
+  }
+
   out
 }
 
@@ -68,6 +86,18 @@ fn billing(compared: Comparison, count: Count) -> Text {
 }
 
 fn match_row(compared: Comparison, label: Str, count: Count) -> List<Text> {
+  // It shows the sentence that was matched, and says which file and line that's from.
+  claim match count.matched {
+    none => result == [label, "none"]
+    some(found) => (compared.memory + compared.job).get(found.source) is some(origin)
+      and result == [
+        label,
+        "{found.score}%",
+        "{if found.source < compared.memory.size { "memory" } else { "job" }} line {origin.line}",
+        shown(origin),
+      ]
+  }
+
   matched = count.matched else return [label, "none"]
   (file, source) = if matched.source < compared.memory.size {
     ("memory", compared.memory[matched.source])

@@ -78,7 +78,6 @@ pub proof fn tags_change_no_total(
   sentences.tags_change_no_wording(memories.0, memories.1)
   sentences.tags_change_no_wording(jobs.0, jobs.1)
   counts.wording_decides_billing(a.recount(), b.recount(), a.job.size, b.job.size)
-  prove counts.billing(a.after.counts) == counts.billing(b.after.counts)
   prove every at, total in a.after.totals { b.after.totals[at] == total } by {
     counts.billing_decides_total(a.after.counts, total.band)
     counts.billing_decides_total(b.after.counts, total.band)

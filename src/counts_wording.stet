@@ -25,8 +25,6 @@ pub proof fn wording_decides_billing(a: Recount, b: Recount, i: Int, j: Int) {
   } else if j > 0 and b.job[j - 1].words.size == 0 {
     wording_decides_billing(a, b, i, j - 1)
   } else if i > 0 and j > 0 {
-    prove sentences.wording(a.job[..i]).last() == a.job[i - 1].words
-    prove a.job[i - 1].words == b.job[j - 1].words
     wording_decides_billing(a, b, i - 1, j - 1)
     wording_decides_band(
       a.counts[i - 1],
@@ -57,7 +55,10 @@ proof fn wording_decides_band(a: Count, b: Count, words: Words, seen_a: [Words],
   require seen_a.filter(other => other.size > 0) == seen_b.filter(other => other.size > 0)
   claim a.band == b.band
 
+  // a's match has words, so b has seen it too.
   scores_as_well(a, b, words, seen_a, seen_b)
+
+  // Likewise, a has seen b's.
   scores_as_well(b, a, words, seen_b, seen_a)
 }
 
@@ -65,12 +66,6 @@ proof fn scores_as_well(a: Count, b: Count, words: Words, seen_a: [Words], seen_
   require is_fair(a, words, seen_a), is_fair(b, words, seen_b)
   require seen_a.filter(other => other.size > 0) == seen_b.filter(other => other.size > 0)
   claim (b.matched?.score else 0) >= (a.matched?.score else 0)
-
-  if a.matched is some(found) {
-    prove seen_a[found.source].size > 0
-    prove seen_a.filter(other => other.size > 0).has(seen_a[found.source])
-    prove seen_b.has(seen_a[found.source])
-  }
 }
 
 pub proof fn billing_decides_total(counts: [Count], band: Band) {

@@ -48,9 +48,10 @@ fn edit_distance(a: [Text], b: [Text]) -> Int {
     for j, other in b {
       invariant row.size == b.size + 1 and diagonal == distance(a, b, i, j)
 
-      // The row is overwritten in place, so it's new up to j, and still the previous one after
-      // that.
+      // The row is overwritten in place, so it's new up to j.
       invariant every k in 0..=j { row[k] == distance(a, b, i + 1, k) }
+
+      // After that, it's still the previous row.
       invariant every k in j + 1..=b.size { row[k] == distance(a, b, i, k) }
 
       replaced = diagonal + if word == other { 0 } else { 1 }

@@ -50,12 +50,7 @@ proof fn a_blank_line_has_no_words(line: Str) {
   require is_blank(line)
   claim if billable_words(line) returns words { words.size == 0 }
 
-  prove not line.bytes.has('<')
-
   tags.text_around_tags_is_kept(line.bytes, [], [])
-  prove tags.stripped(line.bytes) == line.bytes
-  prove if tags.strip(line) returns plain { plain == line }
-  prove if tags.strip(line) returns plain { is_blank(plain) }
 }
 
 // Adding or removing tags changes no word, even in the middle of one. Any other change of tags is a

@@ -64,8 +64,6 @@ pub proof fn a_tag_leaves_no_trace(before: [u8], tag: [u8], after: [u8]) {
 
   start = if tag[1] == '/' { before + ['<'] + ['/'] } else { before + ['<'] }
   body = tag[if tag[1] == '/' { 2 } else { 1 }..tag.size - 1]
-  reads_one_more(before, '<')
-  reads_one_more(before + ['<'], '/')
   reads_to_the_end(scanned(before), start, body)
   prove before + tag == start + body + ['>']
   carries_on_alike(before + tag, before, after)
@@ -93,17 +91,6 @@ spec fn Place.is_completed_by(self, rest: [u8]) -> Bool {
   }
 }
 
-proof fn follows_the_grammar(place: Place, rest: [u8]) {
-  require rest.size > 0, place.is_completed_by(rest)
-  claim place.after(rest[0]).is_completed_by(rest[1..]) and not place.is_closed_by(rest[0]) by {
-    cases place
-  }
-}
-
-proof fn reads_one_more(done: [u8], byte: u8) {
-  claim scanned(done + [byte]) == scanned(done).after(byte)
-}
-
 proof fn reads_to_the_end(outer: Scan, done: [u8], rest: [u8]) {
   require outer.kept.is_prefix_of(scanned(done).kept)
   require scanned(done).open
@@ -118,12 +105,9 @@ proof fn reads_to_the_end(outer: Scan, done: [u8], rest: [u8]) {
   claim scanned(done + rest + ['>']) == outer
   decreases rest.size
 
-  reads_one_more(done, rest.first() else '>')
   if rest.first() is some(byte) {
-    follows_the_grammar(scanned(done).place(), rest)
     prove scanned(done + [byte]) == scanned(done).advanced(outer.open.size + 1, byte)
     reads_to_the_end(outer, done + [byte], rest[1..])
-    prove done + [byte] + rest[1..] == done + rest
   }
 }
 
@@ -134,7 +118,6 @@ proof fn keeps_the_start(before: [u8], rest: [u8]) {
 
   if rest.last() is some(byte) {
     keeps_the_start(before, rest[..rest.size - 1])
-    reads_one_more(before + rest[..rest.size - 1], byte)
     steps_after_text(before, scanned(rest[..rest.size - 1]), byte)
   } else if before.size > 0 {
     keeps_the_start(before[..before.size - 1], [])

@@ -113,8 +113,6 @@ proof fn scans_on_top(before: [u8], markup: [u8], size: Int) {
   if size > 0 {
     done = markup[..size - 1]
     byte = markup[size - 1]
-    prove scanned(markup[..size]) == scanned(done).after(byte)
-    prove scanned(before + markup[..size]) == scanned(before + done).after(byte)
     text_stays_text(scanned(done), byte)
     scans_on_top(before, markup, size - 1)
     steps_on_top(scanned(before), scanned(done), byte)

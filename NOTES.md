@@ -8,6 +8,10 @@
   stands for what was quoted before. It takes `<a href="u>` as a tag, though the quote never ends. It
   also lets a tag's quote end one in the text before it, as in `x <y a="1 <a href="u">`, which rule 3
   forbids the new count to do.
+- **Should only XML's attributes make a tag?** Both counts follow HTML, so the prose in
+  `if x <y and z > 2` has a tag, and the new count misses three words. HTML also allows a loose
+  quote, so adding `<a href=it's>` after `<y a='1` makes one tag of both, in spite of rule 3. A
+  stricter rule would mend both, but bill `<a href=u download>` as words.
 - **Is `<br/>` a formatting tag?** It's taken as one. No tag may change the count, so no tag parts
   two words, and `one<br/>two` is one word. `one <br/>two` is two.
 - **Should a repeat within the job have its own rate?** The old rate function has none, so it's paid

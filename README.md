@@ -51,19 +51,39 @@ It exits with 2 for a wrong option or a failed read or write, and with 1 if the 
 hold or the old module's count is refused.
 
 ## How sure it is
-**Proved,** for every run that finishes:
-- Each sentence's words go to exactly one band, and the bands' totals add up to all the words counted.
-- In the new count, a discount comes only from the memory or an earlier sentence of the job. A
-  sentence is paid as a repeat if, and only if, the same words came before in the same order.
-- The new count's match is the closest of those sentences by edit distance, and its score decides the
-  band. No match of 75% or more is missed.
-- Adding or removing tags changes none of a sentence's words, even in the middle of a word or after
-  text that begins like a tag. It leaves out a tag whose loose quote ends a value that was left open
-  before it, as in `<y a='1 <a href=it's>`. Which spellings are tags is only tested.
-- A sentence is picked as moved if, and only if, its band changed. Printing it is only tested.
+**Proved,** for every run that succeeds:
+- **Words.** Each line that isn't blank is one sentence, and a blank line has no words. In the new
+  count, each sentence's words go to exactly one band, and the bands add up to all the job's words.
+  The old count's bands add up to the words that the old module reported. Splitting a line into
+  words is only tested.
+- **Repeats.** In the new count, a discount comes only from the memory or an earlier sentence of the
+  job. A sentence with words is paid as a repeat if, and only if, an earlier one has just the same
+  words in the same order.
+- **Matches.** The new count's match is the closest of those sentences by edit distance, and its
+  score decides the band. No match of 75% or more is missed.
+- **Tags in a line.** Adding or removing a well-formed tag changes none of a line's words, even in
+  the middle of a word, of another tag, or of text that begins like one. Nothing before a line's
+  first `<` or after its last `>` is taken for a tag.
+  - A well-formed tag has no second `<`, and no loose quote as in `<a href=it's>`.
+    src/tags_grammar.stet has the grammar.
+  - Which other spellings are tags is only tested. Those that are change no word either, except that
+    a loose quote can end a value that was left open before it: `<y a='1 <a href=it's>` is one tag.
+- **Tags in a job.** If the lines of two jobs and their memories are the same once their tags are
+  gone, each sentence with words has the same size and band in the new count, and the rate function
+  is given the same totals. That it then returns the same price is only tested. So is a tag in front
+  of a file's byte-order mark.
+- **Prices.** Each price is the old rate function's answer for that count's totals, at the rate that
+  was given. What that function works out is only tested.
+- **The report.** The command prints the report for the files that were named. It has an entry for
+  every sentence whose band changed, and a sentence is picked as moved only if its band changed. The
+  row for a match has that match's score, file, line and text. Putting those rows in an entry, and
+  the table of totals, are only tested.
 
 **Checked on every run:** the old module gives one count for each sentence, each of its matches is in
 the memory, and it puts each match's score in the band that the new count would.
 
-**Only tested:** splitting text into sentences and words, all of the Python and so the prices, and
-the code that joins these parts and prints the report.
+**Only tested,** besides what's named above:
+- All of the Python, the options, the exit codes, and that a valid job succeeds.
+- That the whole report says what a slow, plain version's does, on generated jobs.
+- That both counts take the same spellings as tags. They differ on a quote that never ends, and on a
+  tag inside what begins like one. NOTES.md has examples.

@@ -31,3 +31,8 @@ test "a sentence has moved only if its band has changed" {
   expect changed([was, was, was], after, :moved) == [2]
   expect changed([was, was, was], after, :resized) == [1]
 }
+
+test "a file whose lines end in CR alone has its repeats and matches found" {
+  counts = counted("Stop.\rOpen the door.\r", "Close the lid.\rClose the lid.\rOpen the door.\r")
+  expect counts.map(count => count.band) == [:unmatched, :exact, :exact]
+}

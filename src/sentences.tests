@@ -48,3 +48,23 @@ test "tags never change the words" (pieces: List<Piece>) {
   plain = pieces.filter(piece => not piece.is_tag).map(piece => piece.text).join("")
   expect billable_words(tagged) == billable_words(plain)
 }
+
+table LineEnd | text: Str {
+  lf          | "\n"
+  cr_lf       | "\r\n"
+  cr          | "\r"
+}
+
+test "each line is read alone and keeps its number, however it ends" (
+  written: List<(List<Piece>, LineEnd)>,
+) {
+  var file = "", expected = List<(Int, Words)>()
+  for at, (pieces, end) in written {
+    // The space keeps an empty line's LF apart from a CR before it.
+    line = " " + pieces.map(piece => piece.text).join("")
+    file += line + end.text
+    if not line.is_blank() { expected.push((at + 1, billable_words(line))) }
+  }
+
+  expect parse(file).map(sentence => (sentence.line, sentence.words)) == expected
+}

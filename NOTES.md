@@ -29,7 +29,8 @@
 6. Both counts are priced by the old rate function.
 
 ## Other rules
-- Blank lines are skipped. A line isn't split further, even if it has several full stops.
+- A line ends with LF, CR LF or CR, and isn't split further, even if it has several full stops.
+  Blank lines are skipped.
 - Words are parted by white space or an em dash, and have a letter or a number. `re-use` is one word.
 - Words are compared without regard to case, to how an accent is encoded, or to the punctuation
   around them, other than `-`, `#` and `%`. So `Stop!` repeats `stop.`

@@ -54,8 +54,8 @@ hold or the old module's count is refused.
 **Proved,** for every run that succeeds:
 - **Words.** Each line that isn't blank is one sentence, and a blank line has no words. In the new
   count, each sentence's words go to exactly one band, and the bands add up to all the job's words.
-  The old count's bands add up to the words that the old module reported. Splitting a line into
-  words is only tested.
+  The old count's bands add up to the words that the old module reported. Splitting a file into
+  lines, and a line into words, is only tested.
 - **Repeats.** In the new count, a discount comes only from the memory or an earlier sentence of the
   job. A sentence with words is paid as a repeat if, and only if, an earlier one has just the same
   words in the same order.

@@ -13,22 +13,22 @@ pub spec fn wording(sentences: [Sentence]) -> [Words] {
 // Each line that isn't blank is a sentence.
 pub fn parse(file: Str) -> List<Sentence> {
   claim result.map(sentence => sentence.line - 1)
-    == range_list(0, file.lines().size).filter(index => not is_blank(file.lines()[index]))
+    == range_list(0, lines(file).size).filter(index => not is_blank(lines(file)[index]))
   claim every sentence in result {
-    file.lines().get(sentence.line - 1) is some(line)
+    lines(file).get(sentence.line - 1) is some(line)
       and sentence.text == unicode.trim(line)
       and sentence.words == billable_words(line)
   }
 
   // No word is lost with the lines that are skipped.
-  claim wording(result) == file.lines().map(billable_words).filter(words => words.size > 0)
-  claim every line in file.lines() { billable_words(line) returns _ }
+  claim wording(result) == lines(file).map(billable_words).filter(words => words.size > 0)
+  claim every line in lines(file) { billable_words(line) returns _ }
 
   var sentences = List<Sentence>()
-  for index, line in file.lines() {
-    invariant every done in 0..index { billable_words(file.lines()[done]) returns _ }
+  for index, line in lines(file) {
+    invariant every done in 0..index { billable_words(lines(file)[done]) returns _ }
     invariant wording(sentences)
-      == file.lines()[..index].map(billable_words).filter(words => words.size > 0)
+      == lines(file)[..index].map(billable_words).filter(words => words.size > 0)
 
     words = billable_words(line)
     if is_blank(line) {
@@ -40,6 +40,11 @@ pub fn parse(file: Str) -> List<Sentence> {
   }
 
   sentences
+}
+
+// A line ends with LF, CR LF or CR.
+fn lines(file: Str) -> List<Text> {
+  file.replace("\r\n", "\n").replace("\r", "\n").lines().map(line => Text(line))
 }
 
 fn is_blank(line: Str) -> Bool { unicode.trim(line).is_empty() }
@@ -71,8 +76,8 @@ pub proof fn tags_change_no_word(plain: Str, tagged: Str, before: [u8], markup: 
 }
 
 pub spec fn differ_only_in_tags(a: Str, b: Str) -> Bool {
-  a.lines().size == b.lines().size and every at, line in a.lines() {
-    tags.stripped(line.bytes) == tags.stripped(b.lines()[at].bytes)
+  lines(a).size == lines(b).size and every at, line in lines(a) {
+    tags.stripped(line.bytes) == tags.stripped(lines(b)[at].bytes)
   }
 }
 
@@ -84,7 +89,7 @@ pub proof fn tags_change_no_wording(a: Str, b: Str) {
   }
 
   prove if parse(a) returns _ and parse(b) returns _ {
-    a.lines().map(billable_words) == b.lines().map(billable_words)
+    lines(a).map(billable_words) == lines(b).map(billable_words)
   }
 }
 

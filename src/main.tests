@@ -94,6 +94,13 @@ test "a bad rate or file is refused" with scenarios {
   })
 }
 
+test "a memory in UTF-16 is refused, even with no byte-order mark" with scenarios {
+  with_files("S\u{0}t\u{0}o\u{0}p\u{0}.\u{0}\n\u{0}", "Stop.\n", () => {
+    ran = run_command("job --rate 1 --memory memory")
+    expect ran.exit_code == 2 and ran.stdout == ""
+  })
+}
+
 test "a price that's too large is refused" with scenarios {
   with_files("", "a ".repeat(20_000), () => {
     expect run_command("job --rate 9000000000000")

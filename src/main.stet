@@ -20,8 +20,11 @@ Options is cli.Cli {
 
 fn read_sentences(file: cli.File) -> List<Sentence> { sentences.parse(io.read_text(file.path())) }
 
+// UTF-16 and UTF-32 can pass for UTF-8, but have a zero byte in each space and line end.
 spec fn was_read(file: cli.File, found: [Sentence]) -> Bool {
-  any io.read_text(path, _) returned text { path == file.path() and sentences.parse(text) == found }
+  any io.read_text(path, _) returned text {
+    path == file.path() and not text.has(0) and sentences.parse(text) == found
+  }
 }
 
 fn run(options: Options) {

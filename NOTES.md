@@ -29,6 +29,7 @@
 6. Both counts are priced by the old rate function.
 
 ## Other rules
+- A file with a zero byte is refused as not UTF-8, since it's likely to be UTF-16.
 - A line ends with LF, CR LF or CR, and isn't split further, even if it has several full stops.
   Blank lines are skipped.
 - Words are parted by white space or an em dash, and have a letter or a number. `re-use` is one word.

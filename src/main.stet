@@ -18,9 +18,14 @@ Options is cli.Cli {
   job as "JOB", rate as "--rate PRICE", memory as "--memory FILE"
 }
 
-fn read_sentences(file: cli.File) -> List<Sentence> { sentences.parse(io.read_text(file.path())) }
+fn read_sentences(file: cli.File) -> List<Sentence> {
+  text = io.read_text(file.path())
 
-// UTF-16 and UTF-32 can pass for UTF-8, but have a zero byte in each space and line end.
+  // UTF-16 and UTF-32 can pass for UTF-8, but have a zero byte in each space and line end.
+  if text.has(0) { fail io.error(file.path(), :not_utf8) }
+  sentences.parse(text)
+}
+
 spec fn was_read(file: cli.File, found: [Sentence]) -> Bool {
   any io.read_text(path, _) returned text {
     path == file.path() and not text.has(0) and sentences.parse(text) == found

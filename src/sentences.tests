@@ -5,6 +5,11 @@ expect billable_words("(-5), C#, 50%, $1,200.50.") == ["-5", "c#", "50%", "$1,20
 expect billable_words("CAFE<b>\u{301}</b>\u{a0}Café") == ["café", "café"]
 expect billable_words("<hr/> * * *") == []
 
+test "a sentence in capitals has the same words" {
+  expect billable_words("DIE STRASSE IST GROSS.") == billable_words("Die Straße ist groß.")
+  expect billable_words("OPEN THE FILE") == billable_words("Open the \u{fb01}le")
+}
+
 test "sentences keep their line numbers" {
   expect parse("\u{feff}One.\r\n \r\n Two <b>more</b> ") == [
     Sentence { line: 1, text: "One.", words: ["one"] },

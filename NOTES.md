@@ -35,6 +35,8 @@
 - Words are parted by white space or an em dash, and have a letter or a number. `re-use` is one word.
 - Words are compared without regard to case, to how an accent is encoded, or to the punctuation
   around them, other than `-`, `#` and `%`. So `Stop!` repeats `stop.`
+- The new count ignores case by Unicode's default rules. So `ß` is `ss`, even in `Maße` and `Masse`,
+  and Turkish `İ` and `ı` aren't paired with `i` and `I`.
 - In the new count, a byte-order mark is ignored wherever it is in a word.
 - A tag is `<name>`, `</name>`, `<name/>` or `<name attributes>`, or numbered, as `<1>` is. So
   `<b and c>` is a tag, as in HTML. `{1}`, `[b]` and `&amp;` are ordinary text.

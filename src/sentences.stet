@@ -99,7 +99,7 @@ fn split_words(plain: Str) -> Words {
   claim if plain.is_empty() { result.is_empty() }
 
   // A file's byte-order mark is still here if a tag was put in front of it.
-  normalized = unicode.nfc(unicode.lower(plain.replace("\u{feff}", "")))
+  normalized = unicode.name_key(plain.replace("\u{feff}", ""))
   unicode
     .split_where(normalized, c => c.is_space() or c == '—')
     .filter(piece => piece.char_list().any(is_letter_or_number))

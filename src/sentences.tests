@@ -10,6 +10,11 @@ test "a sentence in capitals has the same words" {
   expect billable_words("OPEN THE FILE") == billable_words("Open the \u{fb01}le")
 }
 
+test "a soft hyphen or a direction mark changes no word" {
+  expect billable_words("Close the con\u{ad}tainer.") == ["close", "the", "container"]
+  expect billable_words("Stop the pump now.\u{200f}") == ["stop", "the", "pump", "now"]
+}
+
 test "sentences keep their line numbers" {
   expect parse("\u{feff}One.\r\n \r\n Two <b>more</b> ") == [
     Sentence { line: 1, text: "One.", words: ["one"] },

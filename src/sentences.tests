@@ -15,6 +15,17 @@ test "a soft hyphen or a direction mark changes no word" {
   expect billable_words("Stop the pump now.\u{200f}") == ["stop", "the", "pump", "now"]
 }
 
+test "no invisible character changes a word, wherever it's put" {
+  line = "«Cafe\u{301}» - re-use it."
+  every_char = List.filled_by(0x110000, code => Char.of(u32(code))).filter_map(c => c)
+  for invisible in every_char.filter(unicode.is_default_ignorable) {
+    for size in 0..=line.size {
+      before = line.first_bytes(size)
+      expect billable_words("{before}{invisible}{line[before.size..]}") == ["café", "re-use", "it"]
+    }
+  }
+}
+
 test "sentences keep their line numbers" {
   expect parse("\u{feff}One.\r\n \r\n Two <b>more</b> ") == [
     Sentence { line: 1, text: "One.", words: ["one"] },

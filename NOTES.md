@@ -37,7 +37,8 @@
   around them, other than `-`, `#` and `%`. So `Stop!` repeats `stop.`
 - The new count ignores case by Unicode's default rules. So `ß` is `ss`, even in `Maße` and `Masse`,
   and Turkish `İ` and `ı` aren't paired with `i` and `I`.
-- In the new count, a byte-order mark is ignored wherever it is in a word.
+- The new count ignores invisible characters, such as a soft hyphen, a direction mark, a zero-width
+  space or joiner, or a byte-order mark. The old count takes them as part of a word.
 - A tag is `<name>`, `</name>`, `<name/>` or `<name attributes>`, or numbered, as `<1>` is. So
   `<b and c>` is a tag, as in HTML. `{1}`, `[b]` and `&amp;` are ordinary text.
 - In the new count, a tag is text if it or one of its quotes never ends. Later tags are still tags.

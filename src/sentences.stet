@@ -93,15 +93,14 @@ pub proof fn tags_change_no_wording(a: Str, b: Str) {
   }
 }
 
-// This follows the old module's idea of a word, so that only tags make the two counts differ in
-// size.
+// This follows the old module's idea of a word, so that in ordinary text only tags make the two
+// counts differ in size.
 fn split_words(plain: Str) -> Words {
   claim if plain.is_empty() { result.is_empty() }
 
-  // A file's byte-order mark is still here if a tag was put in front of it.
-  normalized = unicode.name_key(plain.replace("\u{feff}", ""))
+  visible = Text.from_chars(plain.char_list().filter(c => not unicode.is_default_ignorable(c)))
   unicode
-    .split_where(normalized, c => c.is_space() or c == '—')
+    .split_where(unicode.name_key(visible), c => c.is_space() or c == '—')
     .filter(piece => piece.char_list().any(is_letter_or_number))
     .map(piece => Text(unicode.trim_where(piece, is_punctuation)))
 }

@@ -30,6 +30,11 @@ job = [f"Part {n} is in stock at the main warehouse." for n in range(50_000)]
 assert new_totals([], job) == [0, 0, 9 * 49_999, 0, 9]
 assert new_totals([], ["Close the lid."] * 50_000) == [3 * 49_999, 0, 0, 0, 3]
 
+# The catalog's next edition, which has dropped a word from every sentence.
+memory = [f"Part {n} is in stock at the main warehouse." for n in range(100_000)]
+job = [f"Part {n} is in stock at the warehouse." for n in range(100_000, 110_000)]
+assert new_totals(memory, job) == [0, 0, 8 * 9_999, 8, 0]
+
 # Long lines of tags that never end.
 assert new_totals([], ["<" * 1_000_000, "<a b='" * 100_000]) == [0, 0, 0, 0, 100_001]
 

@@ -60,32 +60,75 @@ def band_for(score):
     return next(name for name, band in BANDS.items() if score >= band.lowest_score)
 
 
+class _Shelf:
+    """Entries with the same number of words, which are compared with a sentence all at once.
+
+    A set of them is an int, with a bit for each.
+    """
+
+    CAPACITY = 4096  # Even a word that's used once costs a bit for each entry before its own.
+
+    def __init__(self):
+        self._positions = []
+        self._holders = defaultdict(int)
+
+    def is_full(self):
+        return len(self._positions) == self.CAPACITY
+
+    def add(self, position, bag):
+        entry = 1 << len(self._positions)
+        self._positions.append(position)
+        for word in bag:
+            self._holders[word] |= entry
+
+    def matches(self, bag, longest, lowest_score):
+        """Yields each score from the lowest up, with the first entry that scores that or more."""
+        # Each entry's count of shared words, in binary: digits[n] has those whose nth digit is 1.
+        digits = [0] * longest.bit_length()
+        for carry in map(self._holders.get, bag):
+            place = 0
+            while carry:
+                digits[place], carry = digits[place] ^ carry, digits[place] & carry
+                place += 1
+
+        for score in range(lowest_score, 101):
+            needed = (score * longest + 99) // 100
+            enough = -1  # All of them.
+            for place, digit in enumerate(digits):
+                enough = enough & digit if needed >> place & 1 else enough | digit
+            if not enough:
+                return
+            yield score, self._positions[(enough & -enough).bit_length() - 1]
+
+
 class Memory:
     """The sentences that have been translated already."""
 
     def __init__(self, sentences):
-        self._bags = [_bag(words(sentence)) for sentence in sentences]
-        self._holders = defaultdict(list)
-        for position, bag in enumerate(self._bags):
-            for word in bag:
-                self._holders[word].append(position)
+        sentences = list(sentences)
+        self._size = len(sentences)
+        self._shelves = defaultdict(lambda: [_Shelf()])  # By their entries' number of words.
+        for position, sentence in enumerate(sentences):
+            if bag := _bag(words(sentence)):
+                shelves = self._shelves[len(bag)]
+                if shelves[-1].is_full():
+                    shelves.append(_Shelf())
+                shelves[-1].add(position, bag)
 
     def count(self, sentence):
         """Bands a sentence by the first of the entries that share the most words with it."""
         bag = _bag(words(sentence))
-        best = (BANDS["low"].lowest_score, -len(self._bags))  # Any match beats this.
-        rarest_first = sorted((self._holders.get(word, ()) for word in bag), key=len)
-        for tried, holders in enumerate(rarest_first):
-            # An entry that hasn't come up yet lacks all the words that were tried.
-            ceiling = 100 * (len(bag) - tried) // len(bag)
-            for position in holders:
-                if (ceiling, -position) <= best:
-                    break
-                other = self._bags[position]
-                best = max(best, (100 * len(bag & other) // max(len(bag), len(other)), -position))
+        best = (BANDS["low"].lowest_score, -self._size)  # Any match beats this.
+        for size, shelves in self._shelves.items():
+            longest = max(len(bag), size)
+            if 100 * min(len(bag), size) // longest < best[0]:
+                continue
+            for shelf in shelves:
+                for score, position in shelf.matches(bag, longest, best[0]):
+                    best = max(best, (score, -position))
 
         score, source = best[0], -best[1]
-        if source == len(self._bags):
+        if source == self._size:
             return Counted(len(bag), "unmatched", None, None)
         return Counted(len(bag), band_for(score), source, score)
 

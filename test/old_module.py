@@ -27,18 +27,32 @@ class OldModule(unittest.TestCase):
     def test_a_sentence_without_words_matches_nothing(self):
         self.assertEqual(quoting.Memory(["..."]).count("..."), (0, "unmatched", None, None))
 
+    def assert_as_a_full_search(self, sentence, memory):
+        scores = [
+            100 * (Counter(sentence) & Counter(entry)).total() // max(len(sentence), len(entry))
+            for entry in memory
+        ]
+        best = max(scores)
+        expected = (scores.index(best), best) if best >= 75 else (None, None)
+        counted = quoting.Memory(map(" ".join, memory)).count(" ".join(sentence))
+        self.assertEqual((counted.source, counted.score), expected)
+
     def test_the_index_finds_what_a_full_search_does(self):
         rng = random.Random(1)
         for _ in range(2000):
             sentence, *memory = [rng.choices("abcd", k=rng.randint(1, 9)) for _ in range(12)]
-            scores = [
-                100 * (Counter(sentence) & Counter(entry)).total() // max(len(sentence), len(entry))
-                for entry in memory
-            ]
-            best = max(scores)
-            expected = (scores.index(best), best) if best >= 75 else (None, None)
-            counted = quoting.Memory(map(" ".join, memory)).count(" ".join(sentence))
-            self.assertEqual((counted.source, counted.score), expected)
+            self.assert_as_a_full_search(sentence, memory)
+
+    def test_long_entries_can_tie_without_sharing_as_many_words(self):
+        rng = random.Random(1)
+        for _ in range(50):
+            sentence, *memory = [rng.choices("abcd", k=rng.randint(254, 257)) for _ in range(30)]
+            self.assert_as_a_full_search(sentence, memory)
+
+    def test_every_entry_of_a_large_memory_is_found(self):
+        entries = [f"part {n} in stock" for n in range(10_000)]
+        memory = quoting.Memory(entries * 2)
+        self.assertEqual([memory.count(entry).source for entry in entries], list(range(10_000)))
 
     def test_each_band_pays_its_share(self):
         prices = [quoting.price({band: 100}, Decimal(1)) for band in quoting.BANDS]

@@ -113,3 +113,25 @@ proof fn kept_words_are_shared(
     kept_words_are_shared(a, b, i, j - 1, may_be_shared)
   }
 }
+
+// `other` scores no more than `stand_in` if `a` has none of the words where it differs.
+pub proof fn unshared_words_earn_nothing(a: [Text], other: [Text], stand_in: [Text]) {
+  require other.size == stand_in.size
+  require every at, word in other { word == stand_in[at] or not a.has(word) }
+  claim true_score(a, other) <= true_score(a, stand_in)
+
+  unshared_words_save_no_edit(a, other, stand_in, a.size, other.size)
+}
+
+proof fn unshared_words_save_no_edit(a: [Text], other: [Text], stand_in: [Text], i: Int, j: Int) {
+  require 0 <= i <= a.size, 0 <= j <= other.size, other.size == stand_in.size
+  require every at, word in other { word == stand_in[at] or not a.has(word) }
+  claim distance(a, stand_in, i, j) <= distance(a, other, i, j)
+  decreases i + j
+
+  if i > 0 and j > 0 {
+    unshared_words_save_no_edit(a, other, stand_in, i - 1, j - 1)
+    unshared_words_save_no_edit(a, other, stand_in, i - 1, j)
+    unshared_words_save_no_edit(a, other, stand_in, i, j - 1)
+  }
+}

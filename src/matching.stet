@@ -6,46 +6,113 @@ import ./sentences { Words }
 // `source` is the matched sentence's position, in the order that they were seen.
 pub data Match { source: Size, score: Percent }
 
+// The positions of the sentences that are listed under each word, in order.
+type Index = Map<Text, List<Size>>
+
+// A word is rare until it's listed this often. Any number would give the same matches.
+const rare_listings = 32
+
+// A catalog has thousands of sentences that differ only in rare words, such as a part's number. The
+// first with each such pattern stands in for the others, which can only beat it by their own words.
 pub type Seen {
   pub readonly sentences: List<Words>,
-  holders: Map<Text, List<Size>>,  // The positions of the sentences that have each word, in order.
+  stand_ins: List<Size>,  // For each sentence, the first with its pattern, which may be itself.
+  patterns: Map<List<Text?>, Size>,  // A pattern has none in place of each rare word.
+  holders: Index,  // Each stand-in, under all its words.
+  variants: Index,  // Each other sentence, under the words where it differs from its stand-in.
 }
-  claim is_index(@holders, @sentences)
-  claim is_in_order(@holders, @sentences.size)
+  claim @stand_ins.size == @sentences.size
+  claim every position, first in @stand_ins { first <= position and @stand_ins[first] == first }
+  claim every pattern, first in @patterns {
+    @stand_ins.get(first) == first and @sentences[first].size == pattern.size
+  }
 
-spec fn lists(holders: Map<Text, List<Size>>, word: Text, position: Int) -> Bool {
-  holders.get(word) is some(positions) and any listed in positions { listed == position }
+  claim is_index(@holders, @sentences, @stand_ins) and is_in_order(@holders, @sentences.size)
+  claim has_variants(@variants, @sentences, @stand_ins) and is_in_order(@variants, @sentences.size)
+
+spec fn lists(index: Index, word: Text, position: Int) -> Bool {
+  index.get(word) is some(positions) and any listed in positions { listed == position }
 }
 
-spec fn is_index(holders: Map<Text, List<Size>>, indexed: [Words]) -> Bool {
+spec fn is_index(holders: Index, indexed: [Words], stand_ins: [Size]) -> Bool {
   every position, words in indexed {
-    every word in words { lists(holders, word, position) }
+    if stand_ins.get(position) == position {
+      every word in words { lists(holders, word, position) }
+    }
   }
 }
 
-spec fn is_in_order(holders: Map<Text, List<Size>>, limit: Int) -> Bool {
-  every _, positions in holders {
+spec fn has_variants(variants: Index, indexed: [Words], stand_ins: [Size]) -> Bool {
+  every position, words in indexed {
+    stand_ins.get(position) is some(first)
+      and first < indexed.size
+      and indexed[first].size == words.size
+      and every at, word in words {
+        word == indexed[first][at] or lists(variants, word, position)
+      }
+  }
+}
+
+spec fn is_in_order(index: Index, limit: Int) -> Bool {
+  every _, positions in index {
     every j in 0..positions.size {
       positions[j] < limit and every i in 0..j { positions[i] <= positions[j] }
     }
   }
 }
 
-pub fn Seen.new() -> Seen { Seen { sentences: [], holders: Map() } }
+pub fn Seen.new() -> Seen {
+  Seen { sentences: [], stand_ins: [], patterns: Map(), holders: Map(), variants: Map() }
+}
 
 pub fn Seen.add(edit self, words: Words) {
   claim @sentences == old @sentences + [words]
 
   position = @sentences.size
-  for at, word in words {
-    invariant is_index(@holders, @sentences) and is_in_order(@holders, position + 1)
-    invariant every done in 0..at { lists(@holders, words[done], position) }
+  pattern: List<Text?> = words.map(word => if @is_rare(word) { none } else { some(word) })
+  if @patterns.get(pattern) is some(first) {
+    var own_words = List<Text>()
+    for at, word in words {
+      invariant every done in 0..at {
+        words[done] == @sentences[first][done] or own_words.has(words[done])
+      }
 
-    edit holders = @holders.get_or_insert(word, [])
-    if holders.last() != position { holders.push(position) }
+      if word != @sentences[first][at] { own_words.push(word) }
+    }
+
+    list_under(edit @variants, own_words, position)
+    @stand_ins.push(first)
+  } else {
+    list_under(edit @holders, words, position)
+    @patterns[pattern] = position
+    @stand_ins.push(position)
   }
 
   @sentences.push(words)
+}
+
+fn Seen.is_rare(self, word: Text) -> Bool {
+  (@holders.get(word)?.size else 0) + (@variants.get(word)?.size else 0) < rare_listings
+}
+
+fn list_under(edit index: Index, words: [Text], position: Size) {
+  proved require is_in_order(index, position)
+  claim is_in_order(index, position + 1)
+  claim every word in words { lists(index, word, position) }
+  claim every word, positions in old index {
+    every listed in positions { lists(index, word, listed) }
+  }
+
+  for at, word in words {
+    invariant is_in_order(index, position + 1)
+    invariant every done in 0..at { lists(index, words[done], position) }
+    invariant every other, before in old index {
+      every listed in before { lists(index, other, listed) }
+    }
+
+    edit positions = index.get_or_insert(word, [])
+    if positions.last() != position { positions.push(position) }
+  }
 }
 
 // The higher score wins, and then the earlier sentence. A score that earns no discount never does.
@@ -86,13 +153,68 @@ pub spec fn is_closest(earlier: [Words], words: Words, best: Match?) -> Bool {
 pub fn Seen.closest(self, words: Words) -> Match? {
   claim is_closest(@sentences, words, result)
 
-  var best: Match? = none, compared = Set<Size>()
   vocabulary = Set.of(words)
+  var best = @closest_stand_in(words, vocabulary)
+  rivals = @variants_with_any(words)
+  for at, source in rivals {
+    invariant is_earned(@sentences, words, best)
+    invariant every done in 0..at { yields_to(@sentences, words, rivals[done], best) }
+    invariant every other, first in @stand_ins {
+      if first == other { yields_to(@sentences, words, other, best) }
+    }
+
+    best = @challenge(best, source, words, vocabulary)
+  }
+
+  // Any other sentence scores no more than its stand-in, which came before it.
+  prove every other, first in @stand_ins { yields_to(@sentences, words, other, best) } by {
+    if every word in words { not lists(@variants, word, other) } {
+      likeness.unshared_words_earn_nothing(words, @sentences[other], @sentences[first])
+    }
+  }
+
+  best
+}
+
+// Gives each of them once, however many of the words it's listed under.
+fn Seen.variants_with_any(self, words: Words) -> List<Size> {
+  claim every source in result { source < @sentences.size }
+  claim every word in words {
+    every source in 0..@sentences.size {
+      if lists(@variants, word, source) { result.has(source) }
+    }
+  }
+
+  var found = Set<Size>()
+  for at, word in words {
+    invariant every source in found { source < @sentences.size }
+    invariant every done in 0..at {
+      every source in 0..@sentences.size {
+        if lists(@variants, words[done], source) { found.has(source) }
+      }
+    }
+
+    if @variants.get(word) is some(sources) { found.extend(sources) }
+  }
+
+  found.keys()
+}
+
+fn Seen.closest_stand_in(self, words: Words, vocabulary: Set<Text>) -> Match? {
+  proved require every word in words { vocabulary.has(word) }
+  claim is_earned(@sentences, words, result)
+  claim every other, first in @stand_ins {
+    if first == other { yields_to(@sentences, words, other, result) }
+  }
+
+  var best: Match? = none, compared = Set<Size>()
   rarest_first = words.sorted_by(word => @holders.get(word)?.size else 0)
   for tried, word in rarest_first {
     invariant is_earned(@sentences, words, best)
-    invariant every other in 0..@sentences.size {
-      if compared.has(other) or any done in 0..tried { @sentences[other].has(rarest_first[done]) } {
+    invariant every other, first in @stand_ins {
+      if compared.has(other)
+          or (first == other
+            and any done in 0..tried { @sentences[other].has(rarest_first[done]) }) {
         yields_to(@sentences, words, other, best)
       }
     }
@@ -101,8 +223,9 @@ pub fn Seen.closest(self, words: Words) -> Match? {
     // edit. So the long lists of the common words are seldom read.
     ceiling = likeness.ceiling(words.size - tried, words.size)
     holders = @holders.get(word) else continue
-    prove every other in 0..@sentences.size {
-      yields_to(@sentences, words, other, best)
+    prove every other, first in @stand_ins {
+      first != other
+        or yields_to(@sentences, words, other, best)
         or likeness.true_score(words, @sentences[other]) <= ceiling
     } by {
       lacking_words_lowers_score(words, rarest_first, tried, @sentences[other])
@@ -126,7 +249,9 @@ pub fn Seen.closest(self, words: Words) -> Match? {
     }
   }
 
-  prove every other in 0..@sentences.size { yields_to(@sentences, words, other, best) } by {
+  prove every other, first in @stand_ins {
+    if first == other { yields_to(@sentences, words, other, best) }
+  } by {
     if words.size > 0 {
       lacking_words_lowers_score(words, rarest_first, words.size, @sentences[other])
     }

@@ -14,6 +14,13 @@ test "a tie goes to the earlier sentence, even if it lacks the rarest word" {
   expect closest(["x b c d", "a b c x", "b c d x x"], "a b c d") == Match { source: 0, score: 75 }
 }
 
+test "a catalog's line is the match only if its own part makes it closer than the first line" {
+  catalog = List.filled_by(100, n => "part {n} is in stock")
+  lines = catalog.map(line => line[..])
+  expect closest(lines, "part 70 is in stock now") == Match { source: 70, score: 83 }
+  expect closest(lines, "part 100 is in stock") == Match { source: 0, score: 80 }
+}
+
 type Word = red | green | blue
 
 test "the index finds what a full search does" (job: List<List<Word>>) {

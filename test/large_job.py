@@ -35,6 +35,11 @@ memory = [f"Part {n} is in stock at the main warehouse." for n in range(100_000)
 job = [f"Part {n} is in stock at the warehouse." for n in range(100_000, 110_000)]
 assert new_totals(memory, job) == [0, 0, 8 * 9_999, 8, 0]
 
+# Long lines of rare words, of which the last is the second with one word moved.
+first, second = ([f"{letter}{n}" for n in range(5_000)] for letter in "ab")
+job = [" ".join(words) for words in (first, second, second[1:] + second[:1])]
+assert new_totals([], job) == [0, 5_000, 0, 0, 10_000]
+
 # Long lines of tags that never end.
 assert new_totals([], ["<" * 1_000_000, "<a b='" * 100_000]) == [0, 0, 0, 0, 100_001]
 

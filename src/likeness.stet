@@ -41,6 +41,7 @@ fn edit_distance(a: [Text], b: [Text]) -> Int {
 
   var row = List.filled_by(b.size + 1, j => Int(j))
   for i, word in a {
+    // The row has the distance from a's first i words to each start of b.
     invariant every k in 0..=b.size { row[k] == distance(a, b, i, k) }
 
     var diagonal = row[0]

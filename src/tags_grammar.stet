@@ -65,7 +65,6 @@ pub proof fn a_tag_leaves_no_trace(before: [u8], tag: [u8], after: [u8]) {
   start = if tag[1] == '/' { before + ['<'] + ['/'] } else { before + ['<'] }
   body = tag[if tag[1] == '/' { 2 } else { 1 }..tag.size - 1]
   reads_to_the_end(scanned(before), start, body)
-  prove before + tag == start + body + ['>']
   carries_on_alike(before + tag, before, after)
 }
 
@@ -105,10 +104,7 @@ proof fn reads_to_the_end(outer: Scan, done: [u8], rest: [u8]) {
   claim scanned(done + rest + ['>']) == outer
   decreases rest.size
 
-  if rest.first() is some(byte) {
-    prove scanned(done + [byte]) == scanned(done).advanced(outer.open.size + 1, byte)
-    reads_to_the_end(outer, done + [byte], rest[1..])
-  }
+  if rest.first() is some(byte) { reads_to_the_end(outer, done + [byte], rest[1..]) }
 }
 
 proof fn keeps_the_start(before: [u8], rest: [u8]) {

@@ -98,11 +98,6 @@ proof fn steps_on_top(outer: Scan, inner: Scan, byte: u8) {
   claim outer.under(inner).after(byte) == outer.under(inner.after(byte))
 }
 
-proof fn text_stays_text(scan: Scan, byte: u8) {
-  require scan.is_valid()
-  claim if scan.after(byte).may_vanish() { scan.may_vanish() }
-}
-
 // Markup is read in the same way whatever came before it.
 proof fn scans_on_top(before: [u8], markup: [u8], size: Int) {
   require 0 <= size <= markup.size, scanned(markup[..size]).may_vanish()
@@ -113,7 +108,6 @@ proof fn scans_on_top(before: [u8], markup: [u8], size: Int) {
   if size > 0 {
     done = markup[..size - 1]
     byte = markup[size - 1]
-    text_stays_text(scanned(done), byte)
     scans_on_top(before, markup, size - 1)
     steps_on_top(scanned(before), scanned(done), byte)
   }

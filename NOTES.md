@@ -4,16 +4,24 @@
 - **Is there a real old module?** None was supplied, so legacy/quoting.py was written first, from
   SPEC.md's description. Its bands and their shares of the rate are usual ones in the trade, and
   not the owner's. It compares a sentence with the memory only, and never with the rest of the job.
-- **Should the old module read broken markup as the new count does?** It's left as it was, since it
-  stands for what was quoted before. It takes `<a href="u>` as a tag, though the quote never ends. It
-  also lets a tag's quote end one in the text before it, as in `x <y a="1 <a href="u">`, which rule 3
-  forbids the new count to do.
-- **Should only XML's attributes make a tag?** Both counts follow HTML, so the prose in
-  `if x <y and z > 2` has a tag, and the new count misses three words. HTML also allows a loose
-  quote, so adding `<a href=it's>` after `<y a='1` makes one tag of both, in spite of rule 3. A
-  stricter rule would mend both, but bill `<a href=u download>` as words.
-- **Is `<br/>` a formatting tag?** It's taken as one. No tag may change the count, so no tag parts
-  two words, and `one<br/>two` is one word. `one <br/>two` is two.
+- **Can a job have prose between `<` and `>`?** Both counts follow HTML, where that's a tag if a
+  letter follows the `<`, so the translator isn't paid for it. `Dear <insert customer name>, welcome.`
+  is 2 words and not 5, `if x <y and z > 2` loses three, and `Press <Esc>` repeats `Press <Enter>`.
+  Accepting only XML's attributes would mend the first two, but bill `<td nowrap>` as words. A list
+  of the tags that your jobs use would mend all three.
+- **Is `<br/>` a formatting tag? Are `<li>`, `<td>` and `<p>`?** They're taken as such. No tag may
+  change the count, so none parts two words, and `<li>One</li><li>Two</li>` is paid as one word.
+  `one <br/>two` is two. If they parted words, rule 3 would only be about the other tags.
+- **Do your jobs have other kinds of tag?** `<color=red>`, `<c.red>`, `<1 />`, `<!-- note -->`, `{1}`
+  and `[b]` are text in both counts, so adding one can change the new count.
+- **Should a changed sign or symbol stop a repeat?** It mostly doesn't. `Take .5 mg` is paid as a
+  repeat of `Take 5 mg`, and so are `–5` (with an en dash) of `5`, `x > 5` of `x < 5`, and `5 €` of
+  `5 $`. Comparing them too would pay more for these, and both counts ignore them today.
+- **Does broken markup matter?** HTML allows a loose quote, so adding `<a href=it's>` after `<y a='1`
+  makes one tag of both, in spite of rule 3. Accepting only XML's attributes would mend that too.
+  The old module's answers are left as they were, since they stand for what was quoted before. It
+  takes `<a href="u>` as a tag, though the quote never ends, and lets a tag's quote end one in the
+  text before it, as in `x <y a="1 <a href="u">`. The new count does neither.
 - **Should a repeat within the job have its own rate?** The old rate function has none, so it's paid
   as a 100% match with the memory is.
 - **Are there jobs in Chinese, Japanese or Thai?** Both counts find words by the spaces between
@@ -40,7 +48,7 @@
 - The new count ignores invisible characters, such as a soft hyphen, a direction mark, a zero-width
   space or joiner, or a byte-order mark. The old count takes them as part of a word.
 - A tag is `<name>`, `</name>`, `<name/>` or `<name attributes>`, or numbered, as `<1>` is. So
-  `<b and c>` is a tag, as in HTML. `{1}`, `[b]` and `&amp;` are ordinary text.
+  `<b and c>` is a tag, as in HTML. `&amp;` and `&nbsp;` are ordinary text.
 - In the new count, a tag is text if it or one of its quotes never ends. Later tags are still tags.
 - The new count reads the text around a tag as if that tag weren't there. So `<y and <b>z</b> >` is
   all tags, as `<y and z >` is.

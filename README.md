@@ -47,8 +47,11 @@ Line 4: was 9 words paid at 100%, now 9 words paid at 60%
 Sentences with the same rate and a different word count: 0
 ```
 
-It exits with 2 for a wrong option or a failed read or write, and with 1 if the price is too large to
-hold or the old module's count is refused.
+It exits with 2 for a wrong option, a file that isn't UTF-8 or a failed read or write, and with 1 if
+the price is too large to hold or the old module's count is refused.
+
+A job of 10,000 sentences against 100,000 takes about 10 seconds. A long job whose lines are all
+made from the same few words is slower: 50,000 such lines take about 25 seconds.
 
 ## How sure it is
 **Proved,** for every run that succeeds:
@@ -65,9 +68,11 @@ hold or the old module's count is refused.
   the middle of a word, of another tag, or of text that begins like one. Nothing before a line's
   first `<` or after its last `>` is taken for a tag.
   - A well-formed tag has no second `<`, and no loose quote as in `<a href=it's>`.
-    src/tags_grammar.stet has the grammar.
-  - Which other spellings are tags is only tested. Those that are change no word either, except that
-    a loose quote can end a value that was left open before it: `<y a='1 <a href=it's>` is one tag.
+    src/tags_grammar.stet has the grammar. Prose can fit it, as `<your name here>` does, and its
+    words then aren't billed.
+  - Which other spellings are tags is only tested, such as that `a < b and c > d` keeps its words.
+    Those that are tags change no word either, except that a loose quote can end a value that was
+    left open before it: `<y a='1 <a href=it's>` is one tag.
 - **Tags in a job.** If the lines of two jobs and their memories are the same once their tags are
   gone, each sentence with words has the same size and band in the new count, and the rate function
   is given the same totals. That it then returns the same price is only tested. So is a tag in front
@@ -76,14 +81,15 @@ hold or the old module's count is refused.
   was given. What that function works out is only tested.
 - **The report.** The command prints the report for the files that were named. It has an entry for
   every sentence whose band changed, and a sentence is picked as moved only if its band changed. The
-  row for a match has that match's score, file, line and text. Putting those rows in an entry, and
-  the table of totals, are only tested.
+  row for a match has that match's score, file, line and text. The rest of an entry, the heading
+  that it's under and the table of totals are only tested.
 
 **Checked on every run:** the old module gives one count for each sentence, each of its matches is in
 the memory, and it puts each match's score in the band that the new count would.
 
 **Only tested,** besides what's named above:
-- All of the Python, the options, the exit codes, and that a valid job succeeds.
+- All of the Python, the options, the exit codes, the speed, and that a valid job succeeds.
+- That case, punctuation and invisible characters are ignored when words are compared.
 - That the whole report says what a slow, plain version's does, on generated jobs.
 - That both counts take the same spellings as tags. They differ on a quote that never ends, and on a
   tag inside what begins like one. NOTES.md has examples.

@@ -107,3 +107,91 @@ test "a price that's too large is refused" with scenarios {
       == CommandResult { exit_code: 1, stderr: "recount: the price is too large to hold\n" }
   })
 }
+
+fn expect_report(memory: Str?, job: Str, expected: Str) {
+  with_files(memory else "", job, () => {
+    files = if memory is none { "job" } else { "job --memory memory" }
+    expect run_command("{files} --rate 0.10") == CommandResult { stdout: expected }
+  })
+}
+
+test "each word of a list, or between line breaks, is paid for" with scenarios {
+  job = """
+    <li>One</li><li>Two</li>
+    Name<br/>Address<br/>Phone
+
+    """
+  expected = """
+    Match           Paid    Old   New  Change
+    100%             25%      0     0       0
+    95-99%           40%      0     0       0
+    85-94%           60%      0     0       0
+    75-84%           80%      0     0       0
+    no match        100%     11     5      -6
+    Words                    11     5      -6
+    Weighted words        11.00  5.00   -6.00
+    Price                  1.10  0.50   -0.60
+
+    Sentences that moved to a different rate: 0
+
+    Sentences with the same rate and a different word count: 2
+
+    Line 1: was 6 words paid at 100%, now 2 words paid at 100%
+      sentence           <li>One</li><li>Two</li>
+      old match  none
+      new match  none
+
+    Line 2: was 5 words paid at 100%, now 3 words paid at 100%
+      sentence           Name<br/>Address<br/>Phone
+      old match  none
+      new match  none
+
+    """
+  expect_report(none, job, expected)
+}
+
+test "only layout tags part words, in the job and in the memory" with scenarios {
+  memory = """
+    Voltage 230 V
+    <h2>Open</h2><p>the valve</p>
+
+    """
+  job = """
+    <TR><td class="k">Voltage</td><td>230 V</td></TR>
+    Open<BR />the val<b>ve</b>
+    Open the v<ph id="1"/>al<link>v<h7>e
+
+    """
+  expected = """
+    Match           Paid    Old   New  Change
+    100%             25%      0     9      +9
+    95-99%           40%      0     0       0
+    85-94%           60%      0     0       0
+    75-84%           80%      0     0       0
+    no match        100%     25     0     -25
+    Words                    25     9     -16
+    Weighted words        25.00  2.25  -22.75
+    Price                  2.50  0.23   -2.27
+
+    Sentences that moved to a different rate: 3
+
+    Line 1: was 9 words paid at 100%, now 3 words paid at 25%
+      sentence                        <TR><td class="k">Voltage</td><td>230 V</td></TR>
+      old match  none
+      new match  100%  memory line 1  Voltage 230 V
+
+    Line 2: was 7 words paid at 100%, now 3 words paid at 25%
+      sentence                        Open<BR />the val<b>ve</b>
+      old match  none
+      new match  100%  memory line 2  <h2>Open</h2><p>the valve</p>
+
+    Line 3: was 9 words paid at 100%, now 3 words paid at 25%
+      sentence                        Open the v<ph id="1"/>al<link>v<h7>e
+      old match  none
+      new match  100%  memory line 2  <h2>Open</h2><p>the valve</p>
+
+    Sentences with the same rate and a different word count: 0
+
+    """
+  expect_report(memory, job, expected)
+}

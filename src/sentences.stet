@@ -58,21 +58,31 @@ proof fn a_blank_line_has_no_words(line: Str) {
   tags.text_around_tags_is_kept(line.bytes, [], [])
 }
 
-// Adding or removing tags changes no word, even in the middle of one. Any other change of tags is a
-// series of those.
+// Adding or removing formatting tags changes no word, even in the middle of one. Any other change of
+// them is a series of those.
 pub proof fn tags_change_no_word(plain: Str, tagged: Str, before: [u8], markup: [u8], after: [u8]) {
   require plain.bytes == before + after, tagged.bytes == before + markup + after
-  require tags.is_well_formed(markup)
+  require (tags.is_well_formed(markup) and not tags.has_layout_name(markup))
     or (tags.is_markup(markup) and not tags.ends_an_open_value(before, markup))
   claim if billable_words(tagged) returns with_tags {
     if billable_words(plain) returns without_tags { with_tags == without_tags }
   }
 
-  if tags.is_well_formed(markup) {
-    tags.a_tag_leaves_no_trace(before, markup, after)
+  if tags.is_well_formed(markup) and not tags.has_layout_name(markup) {
+    tags.a_tag_reads_as_its_stand_in(before, markup, after)
   } else {
     tags.markup_leaves_no_trace(before, markup, after)
   }
+}
+
+pub proof fn a_layout_tag_is_a_space(spaced: Str, tagged: Str, before: [u8], tag: [u8], after: [u8]) {
+  require spaced.bytes == before + [' '] + after, tagged.bytes == before + tag + after
+  require tags.is_well_formed(tag), tags.has_layout_name(tag)
+  claim if billable_words(tagged) returns with_tag {
+    if billable_words(spaced) returns with_space { with_tag == with_space }
+  }
+
+  tags.a_tag_reads_as_its_stand_in(before, tag, after)
 }
 
 pub spec fn differ_only_in_tags(a: Str, b: Str) -> Bool {

@@ -5,6 +5,12 @@
 // and if that turns out to be a tag, the candidate before it carries on from where it was.
 part tags_grammar, tags_model
 
+// Tags with these names lay text out. All others are formatting tags.
+const layout_names: List<Text> = [
+  "br", "hr", "p", "div", "blockquote", "pre", "title", "h1", "h2", "h3", "h4", "h5", "h6",
+  "ul", "ol", "li", "dl", "dt", "dd", "table", "caption", "tr", "th", "td", "option",
+]
+
 // How much of a tag has been read.
 type Place =
   | outside

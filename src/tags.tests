@@ -73,3 +73,42 @@ test "a tag is text if a tag in one of its values opens a quote that never ends"
 }
 
 test "any line can be stripped" (line: Text) { expect strip(line).size <= line.size }
+
+// These are copied from the requirements, to check layout_names.
+const required_layout_names = "br hr p div blockquote pre title h1 h2 h3 h4 h5 h6 ul ol li dl dt dd table caption tr th td option"
+
+fn spellings(name: Str) -> List<Text> {
+  var found = List<Text>()
+  for written in [Text(name), name.upper_ascii(), name[..1].upper_ascii() + name[1..]] {
+    for ending in [">", "/>", " >", "\t/>", ` class="k">`, "\ta=it's>", ` title="<b>1 > 0<br>"/>`] {
+      found += ["<{written}{ending}", "</{written}{ending}"]
+    }
+  }
+
+  found
+}
+
+test "a tag leaves a space if, and only if, its whole name is a layout tag's" {
+  required = required_layout_names.words().list()
+  for near in required {
+    longer = ["x", "1", ":a", "-a", "_"].map(suffix => "{near}{suffix}")
+    for name in longer + [Text(near), Text(near[..1]), "w:{near}", "h0", "h7", "tbody", "span"] {
+      for tag in spellings(name) {
+        expect strip("a{tag}b") == if required.has(name) { "a b" } else { "ab" }
+      }
+    }
+  }
+
+  expect layout_names.size == required.size
+}
+
+test "a layout tag does just what a space would, even inside a tag or what begins like one" {
+  tag = each(spellings("td"))
+  for text in plain_texts + Tag.all.map(outer => Text(outer.text)) + ["<li>", "<ahref=u>"] {
+    for size in 0..=text.size {
+      before = text.first_bytes(size)
+      after = text[before.size..]
+      expect strip("{before}{tag}{after}") == strip("{before} {after}")
+    }
+  }
+}

@@ -57,15 +57,31 @@ spec fn ends_value(text: [u8], quote: u8) -> Bool {
   if first == quote { is_attributes(text[1..], false) } else { ends_value(text[1..], quote) }
 }
 
+pub spec fn has_layout_name(tag: [u8]) -> Bool {
+  any name in layout_names { is_named(tag, name.bytes) }
+}
+
+// It goes by the whole name, in any case.
+spec fn is_named(tag: [u8], name: [u8]) -> Bool {
+  start = if tag.get(1) is some('/') { 2 } else { 1 }
+  tag.get(start + name.size) is some(' ' | '\t' | '/' | '>')
+    and every at, letter in name { tag[start + at].lower_ascii() == letter }
+}
+
+// What a line is read as having in the tag's place.
+pub spec fn stand_in(tag: [u8]) -> [u8] {
+  if has_layout_name(tag) { [' '] } else { [] }
+}
+
 // A well-formed tag can go anywhere, whatever is around it.
-pub proof fn a_tag_leaves_no_trace(before: [u8], tag: [u8], after: [u8]) {
+pub proof fn a_tag_reads_as_its_stand_in(before: [u8], tag: [u8], after: [u8]) {
   require is_well_formed(tag)
-  claim stripped(before + tag + after) == stripped(before + after)
+  claim stripped(before + tag + after) == stripped(before + stand_in(tag) + after)
 
   start = if tag[1] == '/' { before + ['<'] + ['/'] } else { before + ['<'] }
   body = tag[if tag[1] == '/' { 2 } else { 1 }..tag.size - 1]
   reads_to_the_end(scanned(before), start, body)
-  carries_on_alike(before + tag, before, after)
+  carries_on_alike(before + tag, before + stand_in(tag), after)
 }
 
 // Nothing is lost before a line's first `<`, or after its last `>`.

@@ -9,9 +9,6 @@
   is 2 words and not 5, `if x <y and z > 2` loses three, and `Press <Esc>` repeats `Press <Enter>`.
   Accepting only XML's attributes would mend the first two, but bill `<td nowrap>` as words. A list
   of the tags that your jobs use would mend all three.
-- **Is `<br/>` a formatting tag? Are `<li>`, `<td>` and `<p>`?** They're taken as such. No tag may
-  change the count, so none parts two words, and `<li>One</li><li>Two</li>` is paid as one word.
-  `one <br/>two` is two. If they parted words, rule 3 would only be about the other tags.
 - **Do your jobs have other kinds of tag?** `<color=red>`, `<c.red>`, `<1 />`, `<!-- note -->`, `{1}`
   and `[b]` are text in both counts, so adding one can change the new count.
 - **Should a changed sign or symbol stop a repeat?** It mostly doesn't. `Take .5 mg` is paid as a
@@ -35,6 +32,7 @@
    edit distance.
 5. Every sentence that moved to a different rate is shown, beside the match that earned its discount.
 6. Both counts are priced by the old rate function.
+7. In the new count, a layout tag does just what a space would.
 
 ## Other rules
 - A file with a zero byte is refused as not UTF-8, since it's likely to be UTF-16.
@@ -50,8 +48,8 @@
 - A tag is `<name>`, `</name>`, `<name/>` or `<name attributes>`, or numbered, as `<1>` is. So
   `<b and c>` is a tag, as in HTML. `&amp;` and `&nbsp;` are ordinary text.
 - In the new count, a tag is text if it or one of its quotes never ends. Later tags are still tags.
-- The new count reads the text around a tag as if that tag weren't there. So `<y and <b>z</b> >` is
-  all tags, as `<y and z >` is.
+- The new count reads the text around a formatting tag as if that tag weren't there. So
+  `<y and <b>z</b> >` is all tags, as `<y and z >` is.
 - If a quote could belong to either of two tags, one after `=` begins the inner tag's value, and any
   other ends the outer tag's. So `<a title="x <y z">` is a tag, and `<ph text="<a href=">` never ends.
 - The new score is the share of the longer sentence's words that need no edit, rounded down to a

@@ -3,8 +3,8 @@ Prices a translation job by two word counts, and shows which sentences moved to 
 
 - **The old count,** legacy/quoting.py, compares each sentence with the translation memory by the
   words that they share in any order. It counts formatting tags as words.
-- **The new count** uses word-level edit distance, ignores tags, and also compares each sentence
-  with the earlier ones in the job.
+- **The new count** uses word-level edit distance, ignores formatting tags, and also compares each
+  sentence with the earlier ones in the job.
 
 The old module's rate function prices both.
 
@@ -53,6 +53,12 @@ the price is too large to hold or the old module's count is refused.
 A job of 10,000 sentences against 100,000 takes about 10 seconds. A long job whose lines are all
 made from the same few words is slower: 50,000 such lines take about 25 seconds.
 
+## How the new count reads a line
+- **A layout tag is read as a space,** so `<li>One</li><li>Two</li>` is one sentence of 2 words. The
+  layout tags are br, hr, p, div, blockquote, pre, title, h1 to h6, ul, ol, li, dl, dt, dd, table,
+  caption, tr, th, td and option, in any case. Every other tag is a formatting tag, and leaves
+  nothing behind, so `val<b>ve</b>` is 1 word.
+
 ## How sure it is
 **Proved,** for every run that succeeds:
 - **Words.** Each line that isn't blank is one sentence, and a blank line has no words. In the new
@@ -64,19 +70,21 @@ made from the same few words is slower: 50,000 such lines take about 25 seconds.
   words in the same order.
 - **Matches.** The new count's match is the closest of those sentences by edit distance, and its
   score decides the band. No match of 75% or more is missed.
-- **Tags in a line.** Adding or removing a well-formed tag changes none of a line's words, even in
-  the middle of a word, of another tag, or of text that begins like one. Nothing before a line's
-  first `<` or after its last `>` is taken for a tag.
+- **Tags in a line.** Adding or removing a well-formed formatting tag changes none of a line's words,
+  and a well-formed layout tag gives the same words as a space. That holds even in the middle of a
+  word, of another tag, or of text that begins like one. Nothing before a line's first `<` or after
+  its last `>` is taken for a tag.
+  - A layout tag is known by its whole name. That the program lists the names above is only tested.
   - A well-formed tag has no second `<`, and no loose quote as in `<a href=it's>`.
     src/tags_grammar.stet has the grammar. Prose can fit it, as `<your name here>` does, and its
     words then aren't billed.
   - Which other spellings are tags is only tested, such as that `a < b and c > d` keeps its words.
-    Those that are tags change no word either, except that a loose quote can end a value that was
-    left open before it: `<y a='1 <a href=it's>` is one tag.
-- **Tags in a job.** If the lines of two jobs and their memories are the same once their tags are
-  gone, each sentence with words has the same size and band in the new count, and the rate function
-  is given the same totals. That it then returns the same price is only tested. So is a tag in front
-  of a file's byte-order mark.
+    Those that are tags follow the same two rules, except that a loose quote can end a value that
+    was left open before it: `<y a='1 <a href=it's>` is one tag.
+- **Tags in a job.** If the lines of two jobs and their memories are the same once their formatting
+  tags are gone and their layout tags are spaces, each sentence with words has the same size and
+  band in the new count, and the rate function is given the same totals. That it then returns the
+  same price is only tested. So is a tag in front of a file's byte-order mark.
 - **Prices.** Each price is the old rate function's answer for that count's totals, at the rate that
   was given. What that function works out is only tested.
 - **The report.** The command prints the report for the files that were named. It has an entry for

@@ -60,8 +60,8 @@ pub fn compare(take memory: List<Sentence>, take job: List<Sentence>, rate: Rate
 
 pub fn Comparison.percent_paid(self, band: Band) -> Percent { @percents_paid[Int(band)] }
 
-// Changing the tags of a whole job and its memory changes no sentence's size or band in the new
-// count. So the rate function is given the same totals to price.
+// Changing the formatting tags of a whole job and its memory changes no sentence's size or band in
+// the new count. So the rate function is given the same totals to price.
 pub proof fn tags_change_no_total(
   a: Comparison,
   b: Comparison,

@@ -44,7 +44,7 @@ fn is_old_tag(spelling: Str) -> Bool {
   count.words == 3 and count.band == :exact
 }
 
-fn is_new_tag(spelling: Str) -> Bool { tags.strip(spelling).is_empty() }
+fn is_new_tag(spelling: Str) -> Bool { tags.strip(spelling) is "" | " " }
 
 // The two differ on a quote that never ends, so such a spelling is compared with that quote ended.
 fn agree_on(spelling: Str) -> Bool {

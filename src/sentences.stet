@@ -58,8 +58,8 @@ proof fn a_blank_line_has_no_words(line: Str) {
   tags.text_around_tags_is_kept(line.bytes, [], [])
 }
 
-// Adding or removing formatting tags changes no word, even in the middle of one. Any other change of
-// them is a series of those.
+// Adding or removing formatting tags changes no word, even in the middle of one. Any other change
+// of them is a series of those.
 pub proof fn tags_change_no_word(plain: Str, tagged: Str, before: [u8], markup: [u8], after: [u8]) {
   require plain.bytes == before + after, tagged.bytes == before + markup + after
   require (tags.is_well_formed(markup) and not tags.has_layout_name(markup))
@@ -75,16 +75,28 @@ pub proof fn tags_change_no_word(plain: Str, tagged: Str, before: [u8], markup: 
   }
 }
 
-pub proof fn a_layout_tag_is_a_space(spaced: Str, tagged: Str, before: [u8], tag: [u8], after: [u8]) {
+pub proof fn a_layout_tag_is_a_space(
+  spaced: Str,
+  tagged: Str,
+  before: [u8],
+  tag: [u8],
+  after: [u8],
+) {
   require spaced.bytes == before + [' '] + after, tagged.bytes == before + tag + after
-  require tags.is_well_formed(tag), tags.has_layout_name(tag)
+  require (tags.is_well_formed(tag) and tags.has_layout_name(tag))
+    or (tags.is_layout_markup(tag) and not tags.ends_an_open_value(before, tag))
   claim if billable_words(tagged) returns with_tag {
     if billable_words(spaced) returns with_space { with_tag == with_space }
   }
 
-  tags.a_tag_reads_as_its_stand_in(before, tag, after)
+  if tags.is_well_formed(tag) and tags.has_layout_name(tag) {
+    tags.a_tag_reads_as_its_stand_in(before, tag, after)
+  } else {
+    tags.layout_markup_reads_as_a_space(before, tag, after)
+  }
 }
 
+// A layout tag is the same as a space here.
 pub spec fn differ_only_in_tags(a: Str, b: Str) -> Bool {
   lines(a).size == lines(b).size and every at, line in lines(a) {
     tags.stripped(line.bytes) == tags.stripped(lines(b)[at].bytes)

@@ -1,5 +1,6 @@
-// Removes inline formatting tags, such as <b>, </b>, <x id="1"/> and <2>, in one pass over a line.
-// Text that only begins like a tag, as in "x <y" or "<ann@example.com>", is kept.
+// Removes formatting tags, such as <b>, </b>, <x id="1"/> and <2>, in one pass over a line, and
+// reads each layout tag, such as <br/>, as a space. Text that only begins like a tag, as in "x <y"
+// or "<ann@example.com>", is kept.
 //
 // A tag may be put anywhere, even in the middle of such text. So every `<` starts a new candidate,
 // and if that turns out to be a tag, the candidate before it carries on from where it was.
@@ -10,6 +11,17 @@ const layout_names: List<Text> = [
   "br", "hr", "p", "div", "blockquote", "pre", "title", "h1", "h2", "h3", "h4", "h5", "h6",
   "ul", "ol", "li", "dl", "dt", "dd", "table", "caption", "tr", "th", "td", "option",
 ]
+
+const name_ends = ascii_set(" \t/>")
+
+fn is_layout_tag(tag: [u8]) -> Bool {
+  require not tag.is_empty()
+  claim result == has_layout_name(tag)
+
+  body = tag[if tag.get(1) is some('/') { 2 } else { 1 }..]
+  size = body.find_in(name_ends) else return false
+  layout_names.any(name => body[..size].equals_no_case_ascii(name))
+}
 
 // How much of a tag has been read.
 type Place =
@@ -56,7 +68,7 @@ data Candidate {
   survivors: Size,  // How many candidates are left if it isn't a tag.
 }
 
-// A tag leaves nothing behind, not even a space, or marking up half a word would make two of it.
+// A formatting tag leaves nothing behind, or marking up half a word would make two of it.
 pub fn strip(line: Str) -> Text {
   claim result.bytes == stripped(line.bytes)
 
@@ -74,20 +86,29 @@ fn read_byte(edit kept: List<u8>, edit open: List<Candidate>, byte: u8) {
   proved require as_scan(kept, open).is_valid()
   claim as_scan(kept, open) == as_scan(old kept, old open).after(byte)
 
-  kept.push(byte)
   if byte == '<' {
     is_quoted = open.last() is some(outer) and outer.place is :in_quotes(_)
     survivors = if is_quoted { open.size } else { open.last()?.survivors else 0 }
-    open.push(Candidate { start: kept.size - 1, place: :opened, survivors })
-    return
-  }
-
-  latest = open.pop() else return
-  if latest.place.is_closed_by(byte) {
+    open.push(Candidate { start: kept.size, place: :opened, survivors })
+    kept.push(byte)
+  } else if open.last() is some(latest) and latest.place.is_closed_by(byte) {
+    kept.push(byte)
+    is_layout = is_layout_tag(kept[latest.start..])
     kept.truncate(latest.start)
-    return
+    _ = open.pop()
+    if is_layout { keep_byte(edit kept, edit open, ' ') }
+  } else {
+    keep_byte(edit kept, edit open, byte)
   }
+}
 
+// Reads a byte that neither begins a candidate nor ends a tag.
+fn keep_byte(edit kept: List<u8>, edit open: List<Candidate>, byte: u8) {
+  proved require as_scan(kept, open).is_valid()
+  claim as_scan(kept, open) == as_scan(old kept, old open).keeping(byte)
+
+  kept.push(byte)
+  latest = open.pop() else return
   place = latest.place.after(byte)
   around = if latest.survivors == 0 { Place.outside } else { open[latest.survivors - 1].place }
   if place is :outside or (latest.place.is_loose_quote(byte) and around == :in_quotes(byte)) {
@@ -98,11 +119,18 @@ fn read_byte(edit kept: List<u8>, edit open: List<Candidate>, byte: u8) {
   }
 }
 
-// What's left of a line without its tags.
+// What's left of a line with no formatting tags, and a space for each layout tag.
 pub spec fn stripped(line: [u8]) -> [u8] { scanned(line).kept }
 
-// True of one tag, or of several in a row.
+// True of one formatting tag, or of several in a row.
 pub spec fn is_markup(text: [u8]) -> Bool { stripped(text).size == 0 }
+
+// True of one layout tag, well formed or not.
+pub spec fn is_layout_markup(text: [u8]) -> Bool {
+  if text.last() is not some('>') { return false }
+  unclosed = scanned(text[..text.size - 1])
+  unclosed.open.size == 1 and unclosed.may_vanish() and stripped(text) == [' ']
+}
 
 // True if a loose quote in the markup would end a value that was left open before it, as in
 // <y a='1 <a href=it's>. That reads as one tag, just as <a title="if x <y then"> does.
@@ -120,4 +148,13 @@ pub proof fn markup_leaves_no_trace(before: [u8], markup: [u8], after: [u8]) {
   scans_on_top(before, markup, markup.size)
   prove scanned(before + markup) == scanned(before)
   carries_on_alike(before + markup, before, after)
+}
+
+pub proof fn layout_markup_reads_as_a_space(before: [u8], markup: [u8], after: [u8]) {
+  require is_layout_markup(markup), not ends_an_open_value(before, markup)
+  claim stripped(before + markup + after) == stripped(before + [' '] + after)
+
+  scans_on_top(before, markup, markup.size - 1)
+  prove scanned(before + markup) == scanned(before + [' '])
+  carries_on_alike(before + markup, before + [' '], after)
 }

@@ -3,8 +3,8 @@ import ./old_module { Quoting }
 table Tag       | text: Str {
   start         | "<b>"
   end           | "</b>"
-  empty         | "<br/>"
-  spaced        | "<BR />"
+  empty         | "<ph/>"
+  spaced        | "<PH />"
   numbered      | "<12>"
   numbered_end  | "</12>"
   numbered_only | "<3/>"
@@ -66,6 +66,7 @@ test "a loose quote is part of a tag, unless it ends a value around that tag" {
   expect strip(`x <y <a href=it's>z`) == "x <y z"
   expect strip(`x <y a="1 <a href=it's>z`) == `x <y a="1 z`
   expect strip(`x <y a='1 <a href=it's>z`) == "x z"
+  expect strip(`x <y a='1 <td a=it's>z`) == "x z"
 }
 
 test "a tag is text if a tag in one of its values opens a quote that never ends" {
@@ -108,6 +109,10 @@ test "a layout tag does just what a space would, even inside a tag or what begin
     for size in 0..=text.size {
       before = text.first_bytes(size)
       after = text[before.size..]
+
+      // A loose quote ends a value that's still open, which has its own test above.
+      is_in_value = before.cut_last('\'') is (head, some(_)) and head.trim_end().ends_with("=")
+      if is_in_value and tag.has('\'') { continue }
       expect strip("{before}{tag}{after}") == strip("{before} {after}")
     }
   }

@@ -65,7 +65,7 @@ pub spec fn has_layout_name(tag: [u8]) -> Bool {
 spec fn is_named(tag: [u8], name: [u8]) -> Bool {
   start = if tag.get(1) is some('/') { 2 } else { 1 }
   tag.get(start + name.size) is some(' ' | '\t' | '/' | '>')
-    and every at, letter in name { tag[start + at].lower_ascii() == letter }
+    and tag[start..start + name.size].equals_no_case_ascii(name)
 }
 
 // What a line is read as having in the tag's place.
@@ -107,7 +107,7 @@ spec fn Place.is_completed_by(self, rest: [u8]) -> Bool {
 }
 
 proof fn reads_to_the_end(outer: Scan, done: [u8], rest: [u8]) {
-  require outer.kept.is_prefix_of(scanned(done).kept)
+  require outer.is_valid(), outer.kept.is_prefix_of(scanned(done).kept)
   require scanned(done).open
     == outer.open + [
       Opening {
@@ -117,7 +117,11 @@ proof fn reads_to_the_end(outer: Scan, done: [u8], rest: [u8]) {
       },
     ]
   require scanned(done).place().is_completed_by(rest), not rest.has('<')
-  claim scanned(done + rest + ['>']) == outer
+
+  spec tag = scanned(done).kept[outer.kept.size..] + rest + ['>']
+  claim scanned(done + rest + ['>'])
+    == if has_layout_name(tag) { outer.keeping(' ') } else { outer }
+
   decreases rest.size
 
   if rest.first() is some(byte) { reads_to_the_end(outer, done + [byte], rest[1..]) }

@@ -55,11 +55,23 @@ spec fn Scan.after(self, byte: u8) -> Scan {
     return Scan { kept: @kept + [byte], open: @open + [opening] }
   }
 
-  latest = @open.last() else return @advanced(0, byte)
-  if latest.place.is_closed_by(byte) {
-    return Scan { kept: @kept[..latest.start], open: @open[..@open.size - 1] }
+  if @open.last() is some(latest) and latest.place.is_closed_by(byte) {
+    closed = Scan { kept: @kept[..latest.start], open: @open[..@open.size - 1] }
+    return if has_layout_name(@kept[latest.start..] + [byte]) {
+      closed.keeping(' ')
+    } else {
+      closed
+    }
   }
 
+  @keeping(byte)
+}
+
+spec fn Scan.keeping(self, byte: u8) -> Scan {
+  require @is_valid()
+  claim result.is_valid()
+
+  latest = @open.last() else return @advanced(0, byte)
   has_failed = latest.place.after(byte) is :outside
     or (latest.place.is_loose_quote(byte) and @place_at(latest.survivors) == :in_quotes(byte))
   @advanced(if has_failed { latest.survivors } else { @open.size }, byte)

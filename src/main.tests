@@ -195,3 +195,89 @@ test "only layout tags part words, in the job and in the memory" with scenarios 
     """
   expect_report(memory, job, expected)
 }
+
+test "prose in angle brackets is paid for, even with a tag inside it" with scenarios {
+  job = """
+    Dear <insert customer name>, welcome.
+    if x <y and z > 2
+    Dear <insert <a href="u">customer</a> name>, welcome.
+
+    """
+  expected = """
+    Match           Paid    Old    New  Change
+    100%             25%      0      5      +5
+    95-99%           40%      0      0       0
+    85-94%           60%      0      0       0
+    75-84%           80%      0      0       0
+    no match        100%     14     11      -3
+    Words                    14     16      +2
+    Weighted words        14.00  12.25   -1.75
+    Price                  1.40   1.23   -0.17
+
+    Sentences that moved to a different rate: 1
+
+    Line 3: was 7 words paid at 100%, now 5 words paid at 25%
+      sentence                     Dear <insert <a href="u">customer</a> name>, welcome.
+      old match  none
+      new match  100%  job line 1  Dear <insert customer name>, welcome.
+
+    Sentences with the same rate and a different word count: 2
+
+    Line 1: was 3 words paid at 100%, now 5 words paid at 100%
+      sentence           Dear <insert customer name>, welcome.
+      old match  none
+      new match  none
+
+    Line 2: was 4 words paid at 100%, now 6 words paid at 100%
+      sentence           if x <y and z > 2
+      old match  none
+      new match  none
+
+    """
+  expect_report(none, job, expected)
+}
+
+test "a tag has nothing after its name, or else an equals sign" with scenarios {
+  memory = """
+    Get the file
+
+    """
+  job = """
+    Get <a href=u download>the</a> fi<x />le
+    Press <Enter> now
+    <td nowrap>Total</td>
+
+    """
+  expected = """
+    Match           Paid    Old   New  Change
+    100%             25%      0     3      +3
+    95-99%           40%      0     0       0
+    85-94%           60%      0     0       0
+    75-84%           80%      0     0       0
+    no match        100%     13     4      -9
+    Words                    13     7      -6
+    Weighted words        13.00  4.75   -8.25
+    Price                  1.30  0.48   -0.82
+
+    Sentences that moved to a different rate: 1
+
+    Line 1: was 7 words paid at 100%, now 3 words paid at 25%
+      sentence                        Get <a href=u download>the</a> fi<x />le
+      old match  none
+      new match  100%  memory line 1  Get the file
+
+    Sentences with the same rate and a different word count: 2
+
+    Line 2: was 3 words paid at 100%, now 2 words paid at 100%
+      sentence           Press <Enter> now
+      old match  none
+      new match  none
+
+    Line 3: was 3 words paid at 100%, now 2 words paid at 100%
+      sentence           <td nowrap>Total</td>
+      old match  none
+      new match  none
+
+    """
+  expect_report(memory, job, expected)
+}

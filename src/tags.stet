@@ -132,6 +132,9 @@ pub spec fn is_layout_markup(text: [u8]) -> Bool {
   unclosed.open.size == 1 and unclosed.may_vanish() and stripped(text) == [' ']
 }
 
+// True if the text ends inside the quotes of what may yet be a tag, as <a title="x does.
+pub spec fn leaves_a_value_open(text: [u8]) -> Bool { scanned(text).survivors() > 0 }
+
 // True if a loose quote in the markup would end a value that was left open before it, as in
 // <y a='1 <a href=it's>. That reads as one tag, just as <a title="if x <y then"> does.
 pub spec fn ends_an_open_value(before: [u8], markup: [u8]) -> Bool {

@@ -18,6 +18,9 @@ table Tag       | text: Str {
   less          | `<img alt="<< Back, if 1 < 2">`
   comparison    | `<a title="if a <b or c <d then it's small" href="u">`
   address       | `<a title="Ann <ann@example.com>">`
+  holds_prose   | `<a title="Dear <your name>" b="<y " c="<y /">`
+  padded        | "</b \t>"
+  late_equals   | "<a download /href=u>"
   holds_a_link  | `<ph text="<a href='u'>"/>`
 }
 
@@ -32,6 +35,9 @@ const plain_texts: List<Text> = [
   `If x <y set a="1 now and then stop`,
   "If x <y set a='1 now and then stop if z > 2",
   `If x <y set a="1" and b = '2', or if x <z set a="3`,
+  "Dear <insert customer name>, if x <y and z > 2 then a = 1",
+  `<it's> <if it's "so"> </b c> <td nowrap> <x y/> <x / > <x //> <x\té>`,
+  "<insert <your name> here>",
 ]
 
 test "text that only looks like a tag is kept" {

@@ -31,10 +31,21 @@ spec fn ends_name(text: [u8]) -> Bool {
   match text.first() {
     none => true
     some('a'..='z' | 'A'..='Z' | '0'..='9' | ':' | '_' | '-') => ends_name(text[1..])
-    some(' ' | '\t') => is_attributes(text[1..], false)
+    some(' ' | '\t') => is_padding(text[1..]) or sets_an_attribute(text[1..])
     else => text == ['/']
   }
 }
+
+// Spaces or tabs, and then perhaps a closing `/`.
+spec fn is_padding(text: [u8]) -> Bool {
+  match text.first() {
+    none => true
+    some(' ' | '\t') => is_padding(text[1..])
+    else => text == ['/']
+  }
+}
+
+spec fn sets_an_attribute(text: [u8]) -> Bool { text.has('=') and is_attributes(text, false) }
 
 // Each quote begins a value after an `=`, or is part of one.
 spec fn is_attributes(text: [u8], follows_equals: Bool) -> Bool {
@@ -91,6 +102,17 @@ pub proof fn text_around_tags_is_kept(before: [u8], middle: [u8], after: [u8]) {
 
   keeps_the_start(before, middle)
   keeps_the_end(before + middle, after)
+}
+
+// Angle brackets that have no `=`, and aren't just a name or a number, are kept with all that they
+// hold. That's so anywhere but in a quoted value, which goes with its tag.
+pub proof fn bracketed_prose_is_kept(before: [u8], prose: [u8], after: [u8]) {
+  spec bracketed = ['<'] + prose + ['>']
+
+  require not prose.has('<'), not prose.has('>'), not prose.has('='), not is_well_formed(bracketed)
+  require not leaves_a_value_open(before)
+
+  claim stripped(before + bracketed + after) == stripped(before) + bracketed + stripped(after)
 }
 
 spec fn Place.is_completed_by(self, rest: [u8]) -> Bool {

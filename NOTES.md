@@ -4,11 +4,6 @@
 - **Is there a real old module?** None was supplied, so legacy/quoting.py was written first, from
   SPEC.md's description. Its bands and their shares of the rate are usual ones in the trade, and
   not the owner's. It compares a sentence with the memory only, and never with the rest of the job.
-- **Can a job have prose between `<` and `>`?** Both counts follow HTML, where that's a tag if a
-  letter follows the `<`, so the translator isn't paid for it. `Dear <insert customer name>, welcome.`
-  is 2 words and not 5, `if x <y and z > 2` loses three, and `Press <Esc>` repeats `Press <Enter>`.
-  Accepting only XML's attributes would mend the first two, but bill `<td nowrap>` as words. A list
-  of the tags that your jobs use would mend all three.
 - **Do your jobs have other kinds of tag?** `<color=red>`, `<c.red>`, `<1 />`, `<!-- note -->`, `{1}`
   and `[b]` are text in both counts, so adding one can change the new count.
 - **Should a changed sign or symbol stop a repeat?** It mostly doesn't. `Take .5 mg` is paid as a
@@ -45,11 +40,13 @@
   and Turkish `İ` and `ı` aren't paired with `i` and `I`.
 - The new count ignores invisible characters, such as a soft hyphen, a direction mark, a zero-width
   space or joiner, or a byte-order mark. The old count takes them as part of a word.
-- A tag is `<name>`, `</name>`, `<name/>` or `<name attributes>`, or numbered, as `<1>` is. So
-  `<b and c>` is a tag, as in HTML. `&amp;` and `&nbsp;` are ordinary text.
+- A tag is `<name>`, `</name>`, `<name/>` or `<name attributes>`, or numbered, as `<1>` is. The
+  old count takes `<b and c>` as a tag, as HTML does. `&amp;` and `&nbsp;` are ordinary text.
+- In the new count, a tag is text if it has bracketed prose outside its quotes, as
+  `<a href=u <your name>>` does.
 - In the new count, a tag is text if it or one of its quotes never ends. Later tags are still tags.
 - The new count reads the text around a formatting tag as if that tag weren't there. So
-  `<y and <b>z</b> >` is all tags, as `<y and z >` is.
+  `<y a=<b>z</b> >` is all tags, as `<y a=z >` is.
 - If a quote could belong to either of two tags, one after `=` begins the inner tag's value, and any
   other ends the outer tag's. So `<a title="x <y z">` is a tag, and `<ph text="<a href=">` never ends.
 - The new score is the share of the longer sentence's words that need no edit, rounded down to a

@@ -58,6 +58,9 @@ made from the same few words is slower: 50,000 such lines take about 25 seconds.
   layout tags are br, hr, p, div, blockquote, pre, title, h1 to h6, ul, ol, li, dl, dt, dd, table,
   caption, tr, th, td and option, in any case. Every other tag is a formatting tag, and leaves
   nothing behind, so `val<b>ve</b>` is 1 word.
+- **Prose in angle brackets is text,** so `Dear <insert customer name>` is 4 words. If more than
+  spaces, tabs and a closing `/` follow the name, it's a tag only if it has an `=` of its own. So
+  `<Enter>` is an unpaid tag, as is `<y and z = 3 >`, and `<td nowrap>` is billed as text.
 
 ## How sure it is
 **Proved,** for every run that succeeds:
@@ -76,11 +79,13 @@ made from the same few words is slower: 50,000 such lines take about 25 seconds.
   its last `>` is taken for a tag.
   - A layout tag is known by its whole name. That the program lists the names above is only tested.
   - A well-formed tag has no second `<`, and no loose quote as in `<a href=it's>`.
-    src/tags_grammar.stet has the grammar. Prose can fit it, as `<your name here>` does, and its
-    words then aren't billed.
-  - Which other spellings are tags is only tested, such as that `a < b and c > d` keeps its words.
-    Those that are tags follow the same two rules, except that a loose quote can end a value that
-    was left open before it: `<y a='1 <a href=it's>` is one tag.
+    src/tags_grammar.stet has the grammar.
+  - Which other spellings are tags is only tested, such as that `a < b and c = d > e` keeps its
+    words. Those that are tags follow the same two rules, except that a loose quote can end a value
+    that was left open before it: `<y a='1 <a href=it's>` is one tag.
+- **Prose.** Text between `<` and `>` is kept if it has no `=` and no other angle bracket, and isn't
+  just a tag's name or number. That holds anywhere but after the opening quote of a value that
+  hasn't ended, as in `<a title="Dear <your name>`.
 - **Tags in a job.** If the lines of two jobs and their memories are the same once their formatting
   tags are gone and their layout tags are spaces, each sentence with words has the same size and
   band in the new count, and the rate function is given the same totals. That it then returns the
@@ -99,5 +104,5 @@ the memory, and it puts each match's score in the band that the new count would.
 - All of the Python, the options, the exit codes, the speed, and that a valid job succeeds.
 - That case, punctuation and invisible characters are ignored when words are compared.
 - That the whole report says what a slow, plain version's does, on generated jobs.
-- That both counts take the same spellings as tags. They differ on a quote that never ends, and on a
-  tag inside what begins like one. NOTES.md has examples.
+- That both counts take the same spellings as tags, apart from prose. They also differ on a quote
+  that never ends, and on a tag inside what begins like one. NOTES.md has examples.

@@ -46,13 +46,23 @@ fn is_old_tag(spelling: Str) -> Bool {
 
 fn is_new_tag(spelling: Str) -> Bool { tags.strip(spelling) is "" | " " }
 
+// Of the old module's tags, these are text in the new count.
+fn is_prose(tag: Str) -> Bool {
+  not tag.has('=')
+    and tag.trim_suffix(">").trim_suffix("/").trim_chars(blanks).find_in(blanks) is not none
+}
+
+const blanks = ascii_set(" \t")
+
+fn should_be_new_tag(spelling: Str) -> Bool { is_old_tag(spelling) and not is_prose(spelling) }
+
 // The two differ on a quote that never ends, so such a spelling is compared with that quote ended.
 fn agree_on(spelling: Str) -> Bool {
   for ending in ["", `">`, "'>"] {
-    if is_new_tag(spelling + ending) { return is_old_tag(spelling + ending) }
+    if is_new_tag(spelling + ending) { return should_be_new_tag(spelling + ending) }
   }
 
-  not is_old_tag(spelling)
+  not should_be_new_tag(spelling)
 }
 
 // These reach every part of a tag, and the endings tell any two parts apart.
@@ -64,7 +74,10 @@ const tag_starts: List<Text> = [
   "<1",
   "<a/",
   "<1/",
+  "<a ",
+  "<a /",
   "<a b",
+  "<a b=c",
   "<a b=",
   "<a b= ",
   `<a b="`,
@@ -87,7 +100,7 @@ const tag_endings: List<Text> = [
   `=">">`,
 ]
 
-test "both counts take the same spellings as tags, whichever character comes next" {
+test "prose aside, both counts take the same spellings as tags, whichever character comes next" {
   start = each(tag_starts)
   chars = List.filled_by(128, code => Char(u8(code))) + "é٣\u{a0}".char_list()
 
@@ -112,7 +125,7 @@ table TagPiece | text: Str {
 
 type TagPieces = List<TagPiece> where it.size <= 12
 
-test "both counts take the same longer spellings as tags" (pieces: TagPieces) {
+test "prose aside, both counts take the same longer spellings as tags" (pieces: TagPieces) {
   body = pieces.map(piece => piece.text).join("")
   for start in ["<", "<a "] { expect agree_on("{start}{body}>") }
 }
@@ -133,7 +146,8 @@ test "the counts differ on a quote that never ends, and on a tag inside what beg
   for (line, old_words, new_words) in [
     (`<a href="u>`, 1, 2),
     (`If x <y set a="1 now and <a href="u">then</a> stop`, 6, 9),
-    ("<y and <b>z</b> >", 5, 0),
+    ("<y and <b>z</b> >", 5, 3),
+    ("<y a=<b>z</b> >", 5, 0),
     (`<ph text="<a href=">`, 1, 3),
   ] {
     expect (counted("", line)[0].words, sentences.billable_words(line).size)

@@ -1,6 +1,6 @@
 // Removes formatting tags, such as <b>, </b>, <x id="1"/> and <2>, in one pass over a line, and
-// reads each layout tag, such as <br/>, as a space. Text that only begins like a tag, as in "x <y"
-// or "<ann@example.com>", is kept.
+// reads each layout tag, such as <br/>, as a space. Text that only begins like a tag, as in "x <y",
+// "<your name>" or "<ann@example.com>", is kept.
 //
 // A tag may be put anywhere, even in the middle of such text. So every `<` starts a new candidate,
 // and if that turns out to be a tag, the candidate before it carries on from where it was.
@@ -31,7 +31,10 @@ type Place =
   | in_name        // <a
   | in_number      // <1
   | self_closing   // <a/
-  | in_attributes  // <a href
+  | after_name     // <a and a space
+  | spaced_slash   // <a /
+  | before_equals  // <a href, which is prose unless an `=` follows
+  | in_attributes  // <a href=u
   | before_value   // <a href=
   | in_quotes(u8)  // <a href="
 
@@ -45,7 +48,10 @@ fn Place.after(self, byte: u8) -> Place {
     (:opened | :end_opened | :in_number, '0'..='9') => :in_number
     (:in_name, '0'..='9' | ':' | '_' | '-') => :in_name
     (:in_name | :in_number, '/') => :self_closing
-    (:in_name, ' ' | '\t') => :in_attributes
+    (:in_name | :after_name, ' ' | '\t') => :after_name
+    (:after_name, '/') => :spaced_slash
+    (:after_name | :spaced_slash | :before_equals, '=') => :before_value
+    (:after_name | :spaced_slash | :before_equals, _) => :before_equals
     (:in_attributes, '=') | (:before_value, '=' | ' ' | '\t') => :before_value
     (:before_value, '"' | '\'') => :in_quotes(byte)
     (:in_attributes | :before_value, _) => :in_attributes
@@ -54,11 +60,15 @@ fn Place.after(self, byte: u8) -> Place {
 }
 
 fn Place.is_closed_by(self, byte: u8) -> Bool {
-  byte == '>' and self is :in_name | :in_number | :self_closing | :in_attributes | :before_value
+  byte == '>'
+    and self is :in_name | :in_number | :self_closing | :after_name | :spaced_slash | :in_attributes
+      | :before_value
 }
 
 // A quote that neither begins nor ends a value, as in <a href=it's>.
-fn Place.is_loose_quote(self, byte: u8) -> Bool { self is :in_attributes and byte is '"' | '\'' }
+fn Place.is_loose_quote(self, byte: u8) -> Bool {
+  self is :after_name | :spaced_slash | :before_equals | :in_attributes and byte is '"' | '\''
+}
 
 // Text that may yet turn out to be a tag. If it doesn't, its `<` rules out the candidates around it
 // too, back to the nearest one that has it in a quoted value.

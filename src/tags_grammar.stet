@@ -100,7 +100,8 @@ pub proof fn text_around_tags_is_kept(before: [u8], middle: [u8], after: [u8]) {
   require not before.has('<'), not after.has('>')
   claim stripped(before + middle + after) == before + stripped(middle) + after
 
-  keeps_the_start(before, middle)
+  keeps_the_start(before)
+  starts_afresh(before, middle)
   keeps_the_end(before + middle, after)
 }
 
@@ -113,6 +114,14 @@ pub proof fn bracketed_prose_is_kept(before: [u8], prose: [u8], after: [u8]) {
   require not leaves_a_value_open(before)
 
   claim stripped(before + bracketed + after) == stripped(before) + bracketed + stripped(after)
+
+  if prose.first() is some('/') {
+    reads_as_prose(before + ['<'] + ['/'], prose[1..])
+  } else {
+    reads_as_prose(before + ['<'], prose)
+  }
+
+  starts_afresh(before + bracketed, after)
 }
 
 spec fn Place.is_completed_by(self, rest: [u8]) -> Bool {
@@ -122,6 +131,9 @@ spec fn Place.is_completed_by(self, rest: [u8]) -> Bool {
     :in_name => ends_name(rest)
     :in_number => ends_number(rest)
     :self_closing => rest.size == 0
+    :after_name => is_padding(rest) or sets_an_attribute(rest)
+    :spaced_slash => rest.size == 0 or sets_an_attribute(rest)
+    :before_equals => sets_an_attribute(rest)
     :in_attributes => is_attributes(rest, false)
     :before_value => is_attributes(rest, true)
     :in_quotes(quote) => ends_value(rest, quote)
@@ -149,16 +161,31 @@ proof fn reads_to_the_end(outer: Scan, done: [u8], rest: [u8]) {
   if rest.first() is some(byte) { reads_to_the_end(outer, done + [byte], rest[1..]) }
 }
 
-proof fn keeps_the_start(before: [u8], rest: [u8]) {
-  require not before.has('<')
-  claim scanned(before + rest) == Scan { kept: before, open: [] }.under(scanned(rest))
-  decreases before.size + rest.size
+proof fn reads_as_prose(done: [u8], rest: [u8]) {
+  require not rest.has('<'), not rest.has('>'), not rest.has('='), not leaves_a_value_open(done)
+  require scanned(done).place() is not :in_attributes | :before_value
+  require not scanned(done).place().is_completed_by(rest)
+  require not (scanned(done).place() is :opened and rest.first() is some('/'))
+  claim scanned(done + rest + ['>']) == Scan { kept: stripped(done) + rest + ['>'], open: [] }
+  decreases rest.size
+
+  if rest.first() is some(byte) { reads_as_prose(done + [byte], rest[1..]) }
+}
+
+proof fn keeps_the_start(text: [u8]) {
+  require not text.has('<')
+  claim scanned(text) == Scan { kept: text, open: [] }
+
+  if text.size > 0 { keeps_the_start(text[..text.size - 1]) }
+}
+
+proof fn starts_afresh(before: [u8], rest: [u8]) {
+  require scanned(before).open.size == 0
+  claim scanned(before + rest) == scanned(before).under(scanned(rest))
 
   if rest.last() is some(byte) {
-    keeps_the_start(before, rest[..rest.size - 1])
-    steps_after_text(before, scanned(rest[..rest.size - 1]), byte)
-  } else if before.size > 0 {
-    keeps_the_start(before[..before.size - 1], [])
+    starts_afresh(before, rest[..rest.size - 1])
+    steps_after_text(stripped(before), scanned(rest[..rest.size - 1]), byte)
   }
 }
 

@@ -15,10 +15,13 @@ test "a soft hyphen or a direction mark changes no word" {
   expect billable_words("Stop the pump now.\u{200f}") == ["stop", "the", "pump", "now"]
 }
 
+fn every_char() -> List<Char> {
+  List.filled_by(0x110000, code => Char.of(u32(code))).filter_map(c => c)
+}
+
 test "no invisible character changes a word, wherever it's put" {
   line = "«Cafe\u{301}» - re-use it."
-  every_char = List.filled_by(0x110000, code => Char.of(u32(code))).filter_map(c => c)
-  for invisible in every_char.filter(unicode.is_default_ignorable) {
+  for invisible in every_char().filter(unicode.is_default_ignorable) {
     for size in 0..=line.size {
       before = line.first_bytes(size)
       expect billable_words("{before}{invisible}{line[before.size..]}") == ["café", "re-use", "it"]
@@ -43,7 +46,7 @@ test "a link after text that begins like a tag changes no word" {
   expect billable_words(`If x <y set a="1 now and <a href="u">then</a> stop`) == words
 }
 
-table Piece   | text: Str               | is_tag: Bool {
+table Piece   | text: Str               | is_formatting: Bool {
   letter      | "a"                     | false
   sigma       | "Σ"                     | false
   accent      | "\u{301}"               | false
@@ -54,6 +57,9 @@ table Piece   | text: Str               | is_tag: Bool {
   greater     | ">"                     | false
   double      | `"`                     | false
   equals      | "="                     | false
+  digit       | "5"                     | false
+  euro        | "€"                     | false
+  line_break  | "<br>"                  | false
   like_name   | "<y "                   | false
   like_value  | `<y a="`                | false
   like_single | "<y a='"                | false
@@ -64,9 +70,9 @@ table Piece   | text: Str               | is_tag: Bool {
   holder      | `<ph text="<b> <c d"/>` | true
 }
 
-test "tags never change the words" (pieces: List<Piece>) {
+test "formatting tags never change the words" (pieces: List<Piece>) {
   tagged = pieces.map(piece => piece.text).join("")
-  plain = pieces.filter(piece => not piece.is_tag).map(piece => piece.text).join("")
+  plain = pieces.filter(piece => not piece.is_formatting).map(piece => piece.text).join("")
   expect billable_words(tagged) == billable_words(plain)
 }
 
@@ -88,4 +94,56 @@ test "each line is read alone and keeps its number, however it ends" (
   }
 
   expect parse(file).map(sentence => (sentence.line, sentence.words)) == expected
+}
+
+test "each sign, and no other symbol or punctuation, joins a word that it stands apart from" {
+  for c in every_char().filter(unicode.is_punctuation_or_symbol) {
+    sign = if c == '%' or unicode.category(c).label is "Sc" | "Sm" { "{c}" } else { "" }
+    expect billable_words("{c} 5 {c} x") == ["{sign}5{sign}", "x"]
+  }
+}
+
+// What a line may have between two spaces, and what has to be left of it to compare.
+table Token      | text: Str       | compared: Str | is_word: Bool {
+  word           | "«Take»,"       | "take"        | true
+  whole          | "5."            | "5"           | true
+  fraction       | ".5"            | ".5"          | true
+  bracketed      | "(.05)"         | ".05"         | true
+  after_stops    | "...9"          | ".9"          | true
+  tagged         | ".<i>\u{200e}5" | ".5"          | true
+  stop_apart     | ".(5)"          | "5"           | true
+  stop_letter    | ".NET"          | "net"         | true
+  stop_arabic    | ".\u{665}"      | "\u{665}"     | true
+  negative       | "(–.5)"         | "-.5"         | true
+  range          | "5–6–"          | "5-6-"        | true
+  price          | "5€."           | "5€"          | true
+  euro           | "€."            | "€"           | false
+  percent        | "(<b>%</b>)"    | "%"           | false
+  several        | ">*=©$"         | ">=$"         | false
+  struck_through | "=\u{338}"      | "≠"           | false
+  dashes         | "–-"            | ""            | false
+  others         | "#•°^‰"         | ""            | false
+}
+
+table Gap  | text: Str {
+  space    | " "
+  no_break | "\u{a0}"
+  em_dash  | "—"
+  cells    | "</td><td>"
+}
+
+test "every part of an amount is compared, and only words are billed" (
+  written: List<(Token, Gap)>,
+) {
+  // Nothing that's compared is lost or moved, and a new word starts at each word but the first.
+  var expected = "", size = 0
+  for (token, _) in written {
+    if token.is_word and size > 0 { expected += " " }
+    if token.is_word { size += 1 }
+    expected += token.compared
+  }
+
+  words = billable_words(written.map(((token, gap)) => "{token.text}{gap.text}").join(""))
+  expect words.size == size
+  if size > 0 { expect words.join(" ") == expected }
 }

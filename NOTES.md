@@ -6,9 +6,6 @@
   not the owner's. It compares a sentence with the memory only, and never with the rest of the job.
 - **Do your jobs have other kinds of tag?** `<color=red>`, `<c.red>`, `<1 />`, `<!-- note -->`, `{1}`
   and `[b]` are text in both counts, so adding one can change the new count.
-- **Should a changed sign or symbol stop a repeat?** It mostly doesn't. `Take .5 mg` is paid as a
-  repeat of `Take 5 mg`, and so are `–5` (with an en dash) of `5`, `x > 5` of `x < 5`, and `5 €` of
-  `5 $`. Comparing them too would pay more for these, and both counts ignore them today.
 - **Does broken markup matter?** HTML allows a loose quote, so adding `<a href=it's>` after `<y a='1`
   makes one tag of both, in spite of rule 3. Accepting only XML's attributes would mend that too.
   The old module's answers are left as they were, since they stand for what was quoted before. It
@@ -20,9 +17,10 @@
   them, so neither suits a language that's billed by the character.
 
 ## Rules that must always hold
-1. Every billable word falls into exactly one rate band.
+1. Every billable word falls into exactly one rate band, and a sign on its own is never billed.
 2. The first appearance of a sentence is never discounted as a repeat of a later one.
-3. Changing only formatting tags never changes the new word count.
+3. Changing only formatting tags never changes the new word count, even inside bracketed prose, or
+   between a sign and its number.
 4. A discount is earned by the closest sentence in the memory or earlier in the job, by word-level
    edit distance.
 5. Every sentence that moved to a different rate is shown, beside the match that earned its discount.
@@ -35,7 +33,10 @@
   Blank lines are skipped.
 - Words are parted by white space or an em dash, and have a letter or a number. `re-use` is one word.
 - Words are compared without regard to case, to how an accent is encoded, or to the punctuation
-  around them, other than `-`, `#` and `%`. So `Stop!` repeats `stop.`
+  around them, other than `-`, `#` and `%`. So `Stop!` repeats `stop.` The new count also keeps the
+  parts of an amount, as README.md says.
+- An em dash parts a sign from a word as a space does, so `5 €—or so` repeats `5€ or so`.
+- A `-` or an en dash on its own isn't a sign, so `– 5` repeats `5`. The minus sign `−` is one.
 - The new count ignores case by Unicode's default rules. So `ß` is `ss`, even in `Maße` and `Masse`,
   and Turkish `İ` and `ı` aren't paired with `i` and `I`.
 - The new count ignores invisible characters, such as a soft hyphen, a direction mark, a zero-width

@@ -61,13 +61,18 @@ made from the same few words is slower: 50,000 such lines take about 25 seconds.
 - **Prose in angle brackets is text,** so `Dear <insert customer name>` is 4 words. If more than
   spaces, tabs and a closing `/` follow the name, it's a tag only if it has an `=` of its own. So
   `<Enter>` is an unpaid tag, as is `<y and z = 3 >`, and `<td nowrap>` is billed as text.
+- **A changed amount is a changed word.** A full stop right before a digit, 0 to 9, belongs to the
+  word, and an en dash is the same as `-`. A sign is `%`, or a currency or mathematical symbol. One
+  that stands apart is compared as the end of the word before it, or else as the start of the first
+  word. So `5 €.` repeats `5€`, and not `5 $`.
 
 ## How sure it is
 **Proved,** for every run that succeeds:
 - **Words.** Each line that isn't blank is one sentence, and a blank line has no words. In the new
   count, each sentence's words go to exactly one band, and the bands add up to all the job's words.
-  The old count's bands add up to the words that the old module reported. Splitting a file into
-  lines, and a line into words, is only tested.
+  The old count's bands add up to the words that the old module reported. A line has one word for
+  each of its pieces that has a letter or a number, so a sign on its own is never billed. Splitting
+  a file into lines and a line into pieces, and what counts as a letter or a number, are only tested.
 - **Repeats.** In the new count, a discount comes only from the memory or an earlier sentence of the
   job. A sentence with words is paid as a repeat if, and only if, an earlier one has just the same
   words in the same order.
@@ -102,7 +107,8 @@ the memory, and it puts each match's score in the band that the new count would.
 
 **Only tested,** besides what's named above:
 - All of the Python, the options, the exit codes, the speed, and that a valid job succeeds.
-- That case, punctuation and invisible characters are ignored when words are compared.
+- That case, punctuation and invisible characters are ignored when words are compared, and that
+  decimal points, en dashes and signs are compared as above.
 - That the whole report says what a slow, plain version's does, on generated jobs.
 - That both counts take the same spellings as tags, apart from prose. They also differ on a quote
   that never ends, and on a tag inside what begins like one. NOTES.md has examples.

@@ -46,3 +46,8 @@ assert new_totals([], ["<" * 1_000_000, "<a b='" * 100_000]) == [0, 0, 0, 0, 100
 # Tags that are nested deeply, and text that only begins like that.
 nested = ["<" * 300_000 + "b>" * 300_000 + "one", "<" * 300_000 + "a " + '"' * 300_000]
 assert new_totals([], nested) == [0, 0, 0, 0, 2]
+
+# Long lines of signs that all join one word, of layout tags, and of prose in brackets.
+signs = "+ " * 300_000
+job = [f"{signs}5 {signs}", "<li>one</li>" * 100_000, "<your name> " * 100_000]
+assert new_totals([], job) == [0, 0, 0, 0, 300_001]

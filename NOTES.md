@@ -1,20 +1,7 @@
 # Notes
 
 ## Open questions
-- **Is there a real old module?** None was supplied, so legacy/quoting.py was written first, from
-  SPEC.md's description. Its bands and their shares of the rate are usual ones in the trade, and
-  not the owner's. It compares a sentence with the memory only, and never with the rest of the job.
-- **Do your jobs have other kinds of tag?** `<color=red>`, `<c.red>`, `<1 />`, `<!-- note -->`, `{1}`
-  and `[b]` are text in both counts, so adding one can change the new count.
-- **Does broken markup matter?** HTML allows a loose quote, so adding `<a href=it's>` after `<y a='1`
-  makes one tag of both, in spite of rule 3. Accepting only XML's attributes would mend that too.
-  The old module's answers are left as they were, since they stand for what was quoted before. It
-  takes `<a href="u>` as a tag, though the quote never ends, and lets a tag's quote end one in the
-  text before it, as in `x <y a="1 <a href="u">`. The new count does neither.
-- **Should a repeat within the job have its own rate?** The old rate function has none, so it's paid
-  as a 100% match with the memory is.
-- **Are there jobs in Chinese, Japanese or Thai?** Both counts find words by the spaces between
-  them, so neither suits a language that's billed by the character.
+None.
 
 ## Rules that must always hold
 1. Every billable word falls into exactly one rate band, and a sign on its own is never billed.
@@ -46,6 +33,8 @@
 - In the new count, a tag is text if it has bracketed prose outside its quotes, as
   `<a href=u <your name>>` does.
 - In the new count, a tag is text if it or one of its quotes never ends. Later tags are still tags.
+- The old count takes `<a href="u>` as a tag, though the quote never ends, and lets a tag's quote end
+  one in the text before it, as in `x <y a="1 <a href="u">`.
 - The new count reads the text around a formatting tag as if that tag weren't there. So
   `<y a=<b>z</b> >` is all tags, as `<y a=z >` is.
 - If a quote could belong to either of two tags, one after `=` begins the inner tag's value, and any

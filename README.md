@@ -66,6 +66,16 @@ made from the same few words is slower: 50,000 such lines take about 25 seconds.
   that stands apart is compared as the end of the word before it, or else as the start of the first
   word. So `5 €.` repeats `5€`, and not `5 $`.
 
+## Limits
+- The bands and their shares of the rate are the old module's. A repeat within the job is paid as a
+  100% match.
+- `<color=red>`, `<c.red>`, `<1 />`, `<!-- note -->`, `{1}` and `[b]` are text, so adding one can
+  change the count.
+- A loose quote may end a value that was left open before it, so `<y a='1 <a href=it's>` is one
+  unpaid tag. The old count keeps its own reading of broken markup.
+- Languages that are written without spaces between words, such as Chinese, Japanese and Thai, aren't
+  supported.
+
 ## How sure it is
 **Proved,** for every run that succeeds:
 - **Words.** Each line that isn't blank is one sentence, and a blank line has no words. In the new

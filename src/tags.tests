@@ -32,6 +32,7 @@ const plain_texts: List<Text> = [
   "<ann@example.com> <https://example.com>",
   "<> </> <<>> <é>",
   "an unfinished <b",
+  `<color=red> <c.red> <1 /> <!-- note --> {1} [b]`,
   `If x <y set a="1 now and then stop`,
   "If x <y set a='1 now and then stop if z > 2",
   `If x <y set a="1" and b = '2', or if x <z set a="3`,

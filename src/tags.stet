@@ -159,7 +159,6 @@ pub proof fn markup_leaves_no_trace(before: [u8], markup: [u8], after: [u8]) {
   claim stripped(before + markup + after) == stripped(before + after)
 
   scans_on_top(before, markup, markup.size)
-  prove scanned(before + markup) == scanned(before)
   carries_on_alike(before + markup, before, after)
 }
 

@@ -100,7 +100,7 @@ made from the same few words is slower: 50,000 such lines take about 25 seconds.
     that was left open before it: `<y a='1 <a href=it's>` is one tag.
 - **Prose.** Text between `<` and `>` is kept if it has no `=` and no other angle bracket, and isn't
   just a tag's name or number. That holds anywhere but after the opening quote of a value that
-  hasn't ended, as in `<a title="Dear <your name>`.
+  hasn't ended, as in `<a title="Dear <your name>`. Finding such a value is only tested.
 - **Tags in a job.** If the lines of two jobs and their memories are the same once their formatting
   tags are gone and their layout tags are spaces, each sentence with words has the same size and
   band in the new count, and the rate function is given the same totals. That it then returns the

@@ -1,21 +1,28 @@
 # Notes
 
 ## Open questions
-None.
+- Which language does a job have if its `file`s declare `en` and `en-US`? The program takes the most
+  specific, so that no discount comes from a language that one of the files doesn't match.
+- Does a code hold a layout tag that's only inside a formatting tag, as in `<img alt="a<br>b">`? The
+  program says no, since rule 3 would break otherwise, and a plain file's words aren't parted there.
 
 ## Rules that must always hold
 1. Every billable word falls into exactly one rate band, and a sign on its own is never billed.
-2. The first appearance of a sentence is never discounted as a repeat of a later one.
-3. Changing only formatting tags never changes the new word count, even inside bracketed prose, or
-   between a sign and its number.
+2. The first billed appearance of a sentence is never discounted as a repeat within the job.
+3. Changing only formatting tags, or codes that stand for them, never changes the new word count,
+   even inside bracketed prose, or between a sign and its number.
 4. A discount is earned by the closest sentence in the memory or earlier in the job, by word-level
    edit distance.
 5. Every sentence that moved to a different rate is shown, beside the match that earned its discount.
 6. Both counts are priced by the old rate function.
 7. In the new count, a layout tag does just what a space would.
+8. XLIFF and TMX get the same counts and prices as plain files of their unlocked segments and usable
+   entries. So a locked segment isn't billed, and neither it nor an unusable entry earns a discount.
+9. No target, note or suggested match is ever billed.
+10. Nothing that a DOCTYPE names is read.
 
 ## Other rules
-- A file with a zero byte is refused as not UTF-8, since it's likely to be UTF-16.
+- A plain file with a zero byte is refused as not UTF-8, since it's likely to be UTF-16.
 - A line ends with LF, CR LF or CR, and isn't split further, even if it has several full stops.
   Blank lines are skipped.
 - Words are parted by white space or an em dash, and have a letter or a number. `re-use` is one word.
@@ -44,3 +51,17 @@ None.
 - Of matches with the same score, the first is shown, and the memory comes before the job.
 - A line with no billable words, such as a lone tag, matches nothing in the new count.
 - The rate has at most six decimal places. Only the total price is rounded, with half a cent going up.
+
+### XLIFF and TMX
+- The byte-order mark decides the encoding, whatever the XML declaration says.
+- XML isn't well formed if it uses a prefix that it hasn't declared.
+- An element is XLIFF's or TMX's if it's in the root's namespace, or in none. So `<my:ph>` is no code.
+- Units are looked for only in a `file`, `body`, `group` or `bin-unit`, and not in a header, a
+  skeleton or a tool's own element. A unit with no `source` has no segment, and takes no number.
+- A segment's `mrk` inside another is part of the outer one, and one inside a code is lost with it.
+  Text between the marks of a `seg-source` isn't billed.
+- Only `translate="no"`, spelled just so, locks a segment. On a `segment`, a `mrk` or a `bin-unit` it
+  does nothing, and nor does a default that a DOCTYPE gives.
+- Every two `file`s have to match, so `en`, `en-US` and `en-GB` are refused, even with `--from`.
+- An empty language is the same as none. A `tuv` with no `xml:lang` goes by its `lang`, as in old TMX.
+- If any language will do as the target, so will a second `tuv` in the source language, or in none.

@@ -3,7 +3,7 @@ import ./bands { Band }
 import ./counts { BandTotal, Count }
 import ./likeness { Percent }
 import ./old_module { Price, Quoting, Rate }
-import ./sentences { Sentence }
+import ./sentences { Sentence, Unit }
 
 pub type Quote {
   pub readonly counts: List<Count>,
@@ -61,22 +61,27 @@ pub fn compare(take memory: List<Sentence>, take job: List<Sentence>, rate: Rate
 pub fn Comparison.percent_paid(self, band: Band) -> Percent { @percents_paid[Int(band)] }
 
 // Changing the formatting tags of a whole job and its memory changes no sentence's size or band in
-// the new count. So the rate function is given the same totals to price.
+// the new count. So the rate function is given the same totals to price. The lines may come
+// from any kinds of file.
 pub proof fn tags_change_no_total(
   a: Comparison,
   b: Comparison,
-  memories: (Str, Str),
-  jobs: (Str, Str),
+  memories: (List<Text>, List<Text>),
+  jobs: (List<Text>, List<Text>),
+  memory_units: (Unit, Unit),
+  job_units: (Unit, Unit),
 ) {
-  require a.memory == sentences.parse(memories.0), a.job == sentences.parse(jobs.0)
-  require b.memory == sentences.parse(memories.1), b.job == sentences.parse(jobs.1)
+  require a.memory == sentences.from_lines(memories.0, memory_units.0)
+  require b.memory == sentences.from_lines(memories.1, memory_units.1)
+  require a.job == sentences.from_lines(jobs.0, job_units.0)
+  require b.job == sentences.from_lines(jobs.1, job_units.1)
   require sentences.differ_only_in_tags(memories.0, memories.1)
   require sentences.differ_only_in_tags(jobs.0, jobs.1)
   claim counts.billing(a.after.counts) == counts.billing(b.after.counts)
   claim a.after.totals == b.after.totals
 
-  sentences.tags_change_no_wording(memories.0, memories.1)
-  sentences.tags_change_no_wording(jobs.0, jobs.1)
+  sentences.tags_change_no_wording(memories.0, memories.1, memory_units)
+  sentences.tags_change_no_wording(jobs.0, jobs.1, job_units)
   counts.wording_decides_billing(a.recount(), b.recount(), a.job.size, b.job.size)
   prove every at, total in a.after.totals { b.after.totals[at] == total } by {
     counts.billing_decides_total(a.after.counts, total.band)

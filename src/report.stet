@@ -77,7 +77,8 @@ fn entry(compared: Comparison, at: Size) -> Text {
     match_row(compared, "  old match", before),
     match_row(compared, "  new match", after),
   ]
-  "\nLine {sentence.line}: was {billing(compared, before)}, now {billing(compared, after)}\n"
+  "\n{sentence.unit.title} {sentence.line}: "
+    + "was {billing(compared, before)}, now {billing(compared, after)}\n"
     + unicode.format_table(rows, [:left, :right])
 }
 
@@ -93,7 +94,8 @@ fn match_row(compared: Comparison, label: Str, count: Count) -> List<Text> {
       and result == [
         label,
         "{found.score}%",
-        "{if found.source < compared.memory.size { "memory" } else { "job" }} line {origin.line}",
+        "{if found.source < compared.memory.size { "memory" } else { "job" }} "
+          + "{origin.unit.name} {origin.line}",
         shown(origin),
       ]
   }
@@ -105,7 +107,7 @@ fn match_row(compared: Comparison, label: Str, count: Count) -> List<Text> {
     ("job", compared.job[matched.source - compared.memory.size])
   }
 
-  [label, "{matched.score}%", "{file} line {source.line}", shown(source)]
+  [label, "{matched.score}%", "{file} {source.unit.name} {source.line}", shown(source)]
 }
 
 // A table shows each control character as U+FFFD, which a tab doesn't deserve.

@@ -3,32 +3,43 @@ import unicode
 import ./tags
 
 pub type Words = List<Text>
-pub data Sentence { line: Int, text: Text, words: Words }
+
+// What a file calls the parts that are each read as one line.
+pub table Unit | title: Str {
+  line         | "Line"
+  segment      | "Segment"
+  entry        | "Entry"
+}
+
+pub data Sentence { unit: Unit = :line, line: Int, text: Text, words: Words }
 
 // The words of each sentence that has any.
 pub spec fn wording(sentences: [Sentence]) -> [Words] {
   sentences.map(sentence => sentence.words).filter(words => words.size > 0)
 }
 
+pub fn parse(file: Str) -> List<Sentence> { from_lines(lines(file), :line) }
+
 // Each line that isn't blank is a sentence.
-pub fn parse(file: Str) -> List<Sentence> {
+pub fn from_lines(written: [Text], unit: Unit) -> List<Sentence> {
   claim result.map(sentence => sentence.line - 1)
-    == range_list(0, lines(file).size).filter(index => not is_blank(lines(file)[index]))
+    == range_list(0, written.size).filter(index => not is_blank(written[index]))
   claim every sentence in result {
-    lines(file).get(sentence.line - 1) is some(line)
+    written.get(sentence.line - 1) is some(line)
+      and sentence.unit == unit
       and sentence.text == unicode.trim(line)
       and sentence.words == billable_words(line)
   }
 
   // No word is lost with the lines that are skipped.
-  claim wording(result) == lines(file).map(billable_words).filter(words => words.size > 0)
-  claim every line in lines(file) { billable_words(line) returns _ }
+  claim wording(result) == written.map(billable_words).filter(words => words.size > 0)
+  claim every line in written { billable_words(line) returns _ }
 
   var sentences = List<Sentence>()
-  for index, line in lines(file) {
-    invariant every done in 0..index { billable_words(lines(file)[done]) returns _ }
+  for index, line in written {
+    invariant every done in 0..index { billable_words(written[done]) returns _ }
     invariant wording(sentences)
-      == lines(file)[..index].map(billable_words).filter(words => words.size > 0)
+      == written[..index].map(billable_words).filter(words => words.size > 0)
 
     words = billable_words(line)
     if is_blank(line) {
@@ -36,7 +47,7 @@ pub fn parse(file: Str) -> List<Sentence> {
       continue
     }
 
-    sentences.push(Sentence { line: index + 1, text: unicode.trim(line), words })
+    sentences.push(Sentence { unit, line: index + 1, text: unicode.trim(line), words })
   }
 
   sentences
@@ -97,21 +108,20 @@ pub proof fn a_layout_tag_is_a_space(
 }
 
 // A layout tag is the same as a space here.
-pub spec fn differ_only_in_tags(a: Str, b: Str) -> Bool {
-  lines(a).size == lines(b).size and every at, line in lines(a) {
-    tags.stripped(line.bytes) == tags.stripped(lines(b)[at].bytes)
-  }
+pub spec fn differ_only_in_tags(a: [Text], b: [Text]) -> Bool {
+  a.size == b.size
+    and every at, line in a { tags.stripped(line.bytes) == tags.stripped(b[at].bytes) }
 }
 
 // The files may have different numbers of sentences, since a tag makes one of a blank line.
-pub proof fn tags_change_no_wording(a: Str, b: Str) {
+pub proof fn tags_change_no_wording(a: [Text], b: [Text], units: (Unit, Unit)) {
   require differ_only_in_tags(a, b)
-  claim if parse(a) returns from_a {
-    if parse(b) returns from_b { wording(from_a) == wording(from_b) }
+  claim if from_lines(a, units.0) returns from_a {
+    if from_lines(b, units.1) returns from_b { wording(from_a) == wording(from_b) }
   }
 
-  prove if parse(a) returns _ and parse(b) returns _ {
-    lines(a).map(billable_words) == lines(b).map(billable_words)
+  prove if from_lines(a, units.0) returns _ and from_lines(b, units.1) returns _ {
+    a.map(billable_words) == b.map(billable_words)
   }
 }
 

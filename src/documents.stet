@@ -1,0 +1,54 @@
+// Reads an XLIFF or TMX file as XML, an element at a time. Nothing here recurses, or builds a tree,
+// so a file may be as deep or as long as it likes.
+import charset
+import xml
+
+// Why a file is refused.
+pub data Problem { message: Text }
+
+pub type Document {
+  reader: xml.Reader,
+  namespace: Text,  // The root's.
+}
+
+pub fn decode(file: [u8]) -> Text {
+  encoding = match file.be16(0) {
+    some(0xfffe) => "utf-16le"
+    some(0xfeff) => "utf-16be"
+    else => "utf-8"
+  }
+
+  charset.decode_strict(file, encoding) catch _ {
+    fail Problem { message: "it isn't UTF-8, or UTF-16 with a byte-order mark" }
+  }
+}
+
+// Starts at the root, which has to have this name. The reader knows no entities but XML's own five.
+pub fn open(text: Str, root: Str) -> Document {
+  limits = xml.Limits { max_depth: Int.max_value(), max_attributes: Int.max_value() }
+  var reader = xml.new_reader(text, limits)
+  _ = reader.next() catch e { fail malformed(e) }
+  if reader.local_name != root { fail Problem { message: "its root element isn't {root}" } }
+  namespace = copy reader.uri
+  Document { reader, namespace }
+}
+
+fn malformed(error: xml.ParseError) -> Problem {
+  Problem { message: "it isn't well-formed XML: {error}" }
+}
+
+// How many elements are open.
+pub fn Document.depth(self) -> Int { @reader.depth() }
+
+// Moves to the next child of the element at this depth, past all that's left of the last one.
+// Returns false once that element has ended. The root only ends if the whole file is well formed.
+pub fn Document.next_child(edit self, depth: Int) -> Bool {
+  @reader.next_child(depth) catch e { fail malformed(e) }
+}
+
+// The name of the element that has just begun. It's empty for another format's, such as a tool's.
+pub fn Document.name(self) -> Str {
+  if @reader.uri.is_empty() or @reader.uri == @namespace { @reader.local_name } else { "" }
+}
+
+pub fn Document.attribute(self, name: Str) -> Str? { @reader.attribute(name) }

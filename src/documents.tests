@@ -1,0 +1,71 @@
+// The names of the root's children.
+fn children(file: [u8]) -> List<Text> {
+  text = decode(file)
+  var document = open(text, "tmx"), names = List<Text>()
+  while document.next_child(1) { names.push(document.name()) }
+  names
+}
+
+test "UTF-8 and UTF-16 are read alike, whatever the declaration says" {
+  text =
+    `<?xml version="1.0" encoding="{}"?><tmx><é𐐀/></tmx>`.replace("\{}", each("UTF-8", "UTF-16"))
+  marked = "\u{feff}{text}"
+  expect children(text) == ["é𐐀"]
+  expect children(marked) == ["é𐐀"]
+  expect children(charset.encode_utf16(marked, :little)) == ["é𐐀"]
+  expect children(charset.encode_utf16(marked, :big)) == ["é𐐀"]
+}
+
+test "any other encoding is refused, and so is damaged UTF-16" {
+  start = charset.encode_utf16("\u{feff}<tmx>", :big)
+  end = charset.encode_utf16("</tmx>", :big)
+  expect children(start + end) == []
+  expect children(concat([start, [0xd8, 0], end])) fails Problem { .. }
+  expect children(concat([start, end, [0]])) fails Problem { .. }
+  expect children(charset.encode_utf16("<tmx/>", each(:little, :big))) fails Problem { .. }
+  expect children(concat(["<tmx>", [0xe9], "</tmx>"])) fails Problem { .. }
+}
+
+test "XML that isn't well formed is refused, even in what's skipped" {
+  for text in [
+    "",
+    "Stop.",
+    "<tmx>",
+    "<tmx/><tmx/>",
+    "<tmx></tmx>x",
+    "<tmx><a/></tmx><!--",
+    "<tmx><a><b></a></b></tmx>",
+    "<tmx><a>R&D</a></tmx>",
+    "<tmx><a>&nbsp;</a></tmx>",
+    "<tmx><a>&#0;</a></tmx>",
+    "<tmx><a>\u{1b}</a></tmx>",
+    "<tmx><a><b c=d/></a></tmx>",
+    "<tmx><a><b c='1' c='2'/></a></tmx>",
+    "<tmx><my:a/></tmx>",
+  ] {
+    expect children(text) fails Problem { .. }
+  }
+}
+
+test "a file that's cut short anywhere is refused" {
+  text = `<?xml version="1.0"?><!DOCTYPE tmx [<!-- a -->]><tmx><a b="c">&lt;<![CDATA[d]]></a></tmx>`
+  expect children(text) == ["a"]
+  for size in 0..text.size { expect children(text[..size]) fails Problem { .. } }
+}
+
+test "the root has to have the name that was promised" {
+  expect children(each("<xliff/>", "<TMX/>", "<a><tmx/></a>")) fails Problem {
+    message: "its root element isn't tmx",
+  }
+}
+
+test "only elements in the root's namespace, or in none, have names" {
+  expect children(`<t:tmx xmlns:t="t" xmlns:my="m"><t:a/><b/><my:c/><d xmlns="t"/></t:tmx>`)
+    == ["a", "b", "", "d"]
+}
+
+test "a DOCTYPE is allowed, and the entities that it declares aren't" {
+  doctype = `<!DOCTYPE tmx SYSTEM "tmx14.dtd" [<!ENTITY e "]>"><!ENTITY f SYSTEM "secret">]>`
+  expect children("{doctype}<tmx><a>&amp;</a></tmx>") == ["a"]
+  expect children("{doctype}<tmx>{each("&e;", "&f;", "<a b='&e;'/>")}</tmx>") fails Problem { .. }
+}

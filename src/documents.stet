@@ -2,6 +2,7 @@
 // so a file may be as deep or as long as it likes.
 import charset
 import xml
+import ./prolog
 
 // Why a file is refused.
 pub data Problem { message: Text }
@@ -28,6 +29,10 @@ pub fn open(text: Str, root: Str) -> Document {
   limits = xml.Limits { max_depth: Int.max_value(), max_attributes: Int.max_value() }
   var reader = xml.new_reader(text, limits)
   _ = reader.next() catch e { fail malformed(e) }
+  if not reader.skipped.all(markup => prolog.is_allowed(markup.source, text)) {
+    fail Problem { message: "its declaration or DOCTYPE isn't well formed, or uses an entity" }
+  }
+
   if reader.local_name != root { fail Problem { message: "its root element isn't {root}" } }
   namespace = copy reader.uri
   Document { reader, namespace }

@@ -7,8 +7,7 @@ fn children(file: [u8]) -> List<Text> {
 }
 
 test "UTF-8 and UTF-16 are read alike, whatever the declaration says" {
-  text =
-    `<?xml version="1.0" encoding="{}"?><tmx><é𐐀/></tmx>`.replace("\{}", each("UTF-8", "UTF-16"))
+  text = `<?xml version="1.0" encoding="` + each("UTF-8", "UTF-16") + `"?><tmx><é𐐀/></tmx>`
   marked = "\u{feff}{text}"
   expect children(text) == ["é𐐀"]
   expect children(marked) == ["é𐐀"]
@@ -31,6 +30,8 @@ test "XML that isn't well formed is refused, even in what's skipped" {
     "",
     "Stop.",
     "<tmx>",
+    "\n<?xml version='1.0'?><tmx/>",
+    "<!DOCTYPE tmx [ junk ]><tmx/>",
     "<tmx/><tmx/>",
     "<tmx></tmx>x",
     "<tmx><a/></tmx><!--",
@@ -68,4 +69,6 @@ test "a DOCTYPE is allowed, and the entities that it declares aren't" {
   doctype = `<!DOCTYPE tmx SYSTEM "tmx14.dtd" [<!ENTITY e "]>"><!ENTITY f SYSTEM "secret">]>`
   expect children("{doctype}<tmx><a>&amp;</a></tmx>") == ["a"]
   expect children("{doctype}<tmx>{each("&e;", "&f;", "<a b='&e;'/>")}</tmx>") fails Problem { .. }
+
+  expect children(`<!DOCTYPE tmx [<!ENTITY % e SYSTEM "secret"> %e;]><tmx/>`) fails Problem { .. }
 }

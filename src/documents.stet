@@ -57,3 +57,17 @@ pub fn Document.name(self) -> Str {
 }
 
 pub fn Document.attribute(self, name: Str) -> Str? { @reader.attribute(name) }
+
+// Moves to whatever comes next inside the root.
+pub fn Document.next(edit self) -> xml.EventKind {
+  event = @reader.next() catch e { fail malformed(e) }
+  event else panic("a file that ends inside its root isn't well formed")
+}
+
+// The text that was just reached, decoded.
+pub fn Document.text(self) -> Str { @reader.text() }
+
+// Reads to the end of the element that has just begun, and returns all the text in it, decoded.
+pub fn Document.content(edit self) -> Text {
+  @reader.inner_text() catch e { fail malformed(e) }
+}

@@ -434,3 +434,160 @@ test "a leading sign joins the first word, and signs alone aren't billed" with s
     """
   expect_report(memory, job, expected)
 }
+
+fn ran(arguments: Str, files: [(Str, [u8])]) -> CommandResult {
+  var outcome = CommandResult {}
+  scenarios.run(main, autostart: false, files: files, () => outcome = run_command(arguments))
+  outcome
+}
+
+fn expect_refusal(outcome: CommandResult, mention: Str) {
+  expect outcome.exit_code == 2 and outcome.stdout == ""
+  expect outcome.stderr.starts_with("recount: ") and outcome.stderr.contains(mention)
+}
+
+test "the end of a file's name gives its format, in any case" {
+  for name in ["a.xlf", "a.b.XLIFF", "a.tmx/b.SdlXliff", ".mqxliff"] {
+    expect format_of(name) == :xliff
+  }
+
+  for name in ["a.tmx", "a.xlf.TMX"] { expect format_of(name) == :tmx }
+  for name in ["xlf", "tmx", "a.xlf.txt", "a.txlf", "a.xml", "a.tmx/b"] {
+    expect format_of(name) == :plain
+  }
+}
+
+test "a job that's named as TMX, or a memory as XLIFF, is refused" with scenarios {
+  content = each("<xliff/>", "<tmx><header srclang='en'/></tmx>", "Stop.")
+  with_files("", "Stop.", () => {
+    write_file("a.tmx", content)
+    write_file("a.xlf", content)
+    expect run_command("a.tmx --rate 1")
+      == CommandResult { exit_code: 2, stderr: "recount: a.tmx: a job can't be TMX\n" }
+    expect run_command("job --memory a.xlf --rate 1")
+      == CommandResult { exit_code: 2, stderr: "recount: a.xlf: a memory can't be XLIFF\n" }
+  })
+}
+
+test "locked segments take numbers, and are neither billed nor matched" with scenarios {
+  job = """
+    <?xml version="1.0" encoding="UTF-8"?>
+    <xliff version="1.2" xmlns="urn:oasis:names:tc:xliff:document:1.2">
+    <file original="manual.html" datatype="html"
+      source-language="en-US" target-language="de-DE"><body>
+    <group translate="no">
+    <trans-unit id="1"><source>Open the valve.</source></trans-unit>
+    <trans-unit id="2" translate="yes">
+      <source>Open the valve. Close the lid.</source>
+      <seg-source><g id="1"><mrk mtype="seg" mid="1">Open the valve.</mrk> <mrk mtype="seg" mid="2">Close the <mrk mtype="term">lid</mrk>.</mrk></g></seg-source>
+      <target><mrk mtype="seg" mid="1">Ventil öffnen.</mrk></target></trans-unit>
+    </group>
+    <trans-unit id="3"><source/></trans-unit>
+    <trans-unit id="4"><source>Open the valve.</source></trans-unit>
+    <trans-unit id="5" translate="no"><source>Close the lid.</source></trans-unit>
+    <trans-unit id="6"><source>Close the lid!</source></trans-unit>
+    </body></file>
+    </xliff>
+
+    """
+  expected = """
+    Match           Paid    Old   New  Change
+    100%             25%      0     6      +6
+    95-99%           40%      0     0       0
+    85-94%           60%      0     0       0
+    75-84%           80%      0     0       0
+    no match        100%     12     6      -6
+    Words                    12    12       0
+    Weighted words        12.00  7.50   -4.50
+    Price                  1.20  0.75   -0.45
+
+    Sentences that moved to a different rate: 2
+
+    Segment 5: was 3 words paid at 100%, now 3 words paid at 25%
+      sentence                        Open the valve.
+      old match  none
+      new match  100%  job segment 2  Open the valve.
+
+    Segment 7: was 3 words paid at 100%, now 3 words paid at 25%
+      sentence                        Close the lid!
+      old match  none
+      new match  100%  job segment 3  Close the lid.
+
+    Sentences with the same rate and a different word count: 0
+
+    """
+  expect ran("JOB.SDLXLIFF --rate 0.10", [("JOB.SDLXLIFF", job)])
+    == CommandResult { stdout: expected }
+}
+
+test "an XLIFF 2 job is matched with a plain memory" with scenarios {
+  job = """
+    <?xml version="1.0" encoding="UTF-8"?>
+    <xliff version="2.0" xmlns="urn:oasis:names:tc:xliff:document:2.0" srcLang="en" trgLang="fr">
+    <file id="f">
+    <unit id="1">
+      <notes><note>From the cover.</note></notes>
+      <segment><source>Open the val<pc id="1">ve</pc>.</source>
+      <target>Ouvrez la vanne.</target></segment>
+      <ignorable><source> not billed </source></ignorable>
+      <segment><source>Name<ph id="2" type="fmt" subType="xlf:lb"/>Address<ph id="3"/></source></segment></unit>
+    <unit id="2" translate="no"><segment><source>Model 300 Pro</source></segment></unit>
+    <unit id="3">
+      <segment><source><sc id="4"/>Name address<ec startRef="4"/></source></segment></unit>
+    </file>
+    </xliff>
+
+    """
+  memory = """
+
+    Open the valve.
+
+    """
+  expected = """
+    Match           Paid    Old   New  Change
+    100%             25%      0     5      +5
+    95-99%           40%      0     0       0
+    85-94%           60%      0     0       0
+    75-84%           80%      0     0       0
+    no match        100%     14     2     -12
+    Words                    14     7      -7
+    Weighted words        14.00  3.25  -10.75
+    Price                  1.40  0.33   -1.07
+
+    Sentences that moved to a different rate: 2
+
+    Segment 1: was 6 words paid at 100%, now 3 words paid at 25%
+      sentence                        Open the val<g>ve</g>.
+      old match  none
+      new match  100%  memory line 2  Open the valve.
+
+    Segment 4: was 4 words paid at 100%, now 2 words paid at 25%
+      sentence                        <g>Name address</g>
+      old match  none
+      new match  100%  job segment 2  Name<br/>Address<x/>
+
+    Sentences with the same rate and a different word count: 1
+
+    Segment 2: was 4 words paid at 100%, now 2 words paid at 100%
+      sentence           Name<br/>Address<x/>
+      old match  none
+      new match  none
+
+    """
+  expect ran("job.xliff --memory memory.txt --rate 0.10", [
+    ("job.xliff", job),
+    ("memory.txt", memory),
+  ]) == CommandResult { stdout: expected }
+}
+
+test "an XLIFF job that's cut short is refused" with scenarios {
+  job = """
+    <?xml version="1.0" encoding="UTF-8"?>
+    <xliff version="1.2" xmlns="urn:oasis:names:tc:xliff:document:1.2">
+    <file original="manual.html" datatype="html"
+      source-language="en-US" target-language="de-DE"><body>
+    <trans-unit id="1"><source>Open the valve.</source></trans-unit>
+
+    """
+  expect_refusal(ran("cut.xlf --rate 0.10", [("cut.xlf", job)]), "cut.xlf")
+}

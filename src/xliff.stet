@@ -1,0 +1,75 @@
+// Reads the segments of an XLIFF 1.2 or 2 job.
+import ./codes
+import ./documents { Document }
+import ./sentences { Sentence }
+
+pub data Segment { line: Text, is_locked: Bool }
+pub data Job { segments: List<Segment> }
+
+// It only looks inside the elements that are named here, so it never meets a target, a note or a
+// suggested match, even one that has a `source` of its own.
+pub fn read(file: [u8]) -> Job {
+  text = documents.decode(file)
+  var document = documents.open(text, "xliff"), segments = List<Segment>()
+  var locks: List<Bool> = [false]  // For each element that's open, whether it's locked.
+  while locks.last() is some(is_locked) {
+    if not document.next_child(locks.size) {
+      _ = locks.pop()
+      continue
+    }
+
+    match document.name() {
+      "file" | "group" | "unit" => locks.push(own_lock(document) else is_locked)
+      "body" | "bin-unit" => locks.push(is_locked)
+      "trans-unit" =>
+        segments.append(read_segments(edit document, own_lock(document) else is_locked))
+      "segment" => segments.append(read_segments(edit document, is_locked))
+      else => {}
+    }
+  }
+
+  Job { segments }
+}
+
+fn own_lock(document: Document) -> Bool? {
+  document.attribute("translate").map(value => value == "no")
+}
+
+// Reads a `trans-unit` of XLIFF 1.2, or a `segment` of XLIFF 2.
+fn read_segments(edit document: Document, is_locked: Bool) -> List<Segment> {
+  depth = document.depth()
+  var source = List<Text>(), marked = List<Text>()
+  while document.next_child(depth) {
+    match document.name() {
+      "source" if source.is_empty() => source.push(codes.read_line(edit document))
+      "seg-source" => marked.append(read_marks(edit document))
+      else => {}
+    }
+  }
+
+  lines = if marked.is_empty() { source } else { marked }
+  lines.map(line => Segment { line, is_locked })
+}
+
+// A segment's mark may be inside other elements, such as a `g` around several sentences.
+fn read_marks(edit document: Document) -> List<Text> {
+  top = document.depth()
+  var lines = List<Text>(), depth = top
+  while depth >= top {
+    if not document.next_child(depth) {
+      depth -= 1
+    } else if document.name() == "mrk" and document.attribute("mtype") is some("seg") {
+      lines.push(codes.read_line(edit document))
+    } else if not codes.is_code(document.name()) {
+      depth += 1
+    }
+  }
+
+  lines
+}
+
+// A locked segment is read as a blank line, which takes a number and does nothing else.
+pub fn Job.billed(self) -> List<Sentence> {
+  lines = @segments.map(segment => if segment.is_locked { Text() } else { segment.line })
+  sentences.from_lines(lines, :segment)
+}

@@ -591,3 +591,8 @@ test "an XLIFF job that's cut short is refused" with scenarios {
     """
   expect_refusal(ran("cut.xlf --rate 0.10", [("cut.xlf", job)]), "cut.xlf")
 }
+
+test "a job whose files disagree on a language is refused, even with no memory" with scenarios {
+  job = "<xliff><file target-language='de'/><file target-language='fr'/></xliff>"
+  expect_refusal(ran("two.xlf --rate 1", [("two.xlf", job)]), "two.xlf")
+}

@@ -1,16 +1,18 @@
 // Reads the segments of an XLIFF 1.2 or 2 job.
 import ./codes
-import ./documents { Document }
+import ./documents { Document, Problem }
+import ./languages { Languages }
 import ./sentences { Sentence }
 
 pub data Segment { line: Text, is_locked: Bool }
-pub data Job { segments: List<Segment> }
+pub data Job { segments: List<Segment>, languages: Languages }
 
 // It only looks inside the elements that are named here, so it never meets a target, a note or a
 // suggested match, even one that has a `source` of its own.
 pub fn read(file: [u8]) -> Job {
   text = documents.decode(file)
   var document = documents.open(text, "xliff"), segments = List<Segment>()
+  var declared: List<Languages> = [declared_languages(document, "srcLang", "trgLang")]
   var locks: List<Bool> = [false]  // For each element that's open, whether it's locked.
   while locks.last() is some(is_locked) {
     if not document.next_child(locks.size) {
@@ -19,7 +21,11 @@ pub fn read(file: [u8]) -> Job {
     }
 
     match document.name() {
-      "file" | "group" | "unit" => locks.push(own_lock(document) else is_locked)
+      "file" => {
+        declared.push(declared_languages(document, "source-language", "target-language"))
+        locks.push(own_lock(document) else is_locked)
+      }
+      "group" | "unit" => locks.push(own_lock(document) else is_locked)
       "body" | "bin-unit" => locks.push(is_locked)
       "trans-unit" =>
         segments.append(read_segments(edit document, own_lock(document) else is_locked))
@@ -28,7 +34,26 @@ pub fn read(file: [u8]) -> Job {
     }
   }
 
-  Job { segments }
+  source = agreed(declared.filter_map(pair => pair.source))
+  target = agreed(declared.filter_map(pair => pair.target))
+  Job { segments, languages: Languages { source, target } }
+}
+
+fn declared_languages(document: Document, source: Str, target: Str) -> Languages {
+  Languages {
+    source: languages.named(document.attribute(source)),
+    target: languages.named(document.attribute(target)),
+  }
+}
+
+// Returns the most specific, since whatever matches that one matches them all.
+fn agreed(declared: [Text]) -> Text? {
+  distinct = Set.of(declared.map(tag => tag.lower_ascii())).keys()
+  if not distinct.all(a => distinct.all(b => languages.matches(a, b))) {
+    fail Problem { message: "its files declare languages that don't match" }
+  }
+
+  declared.max_by(tag => tag.size)
 }
 
 fn own_lock(document: Document) -> Bool? {

@@ -65,3 +65,24 @@ test "the nearest translate attribute decides whether a segment is locked" {
   expect billed("<file {said[0]}><{body}>{groups}</{body}></file>{next}")
     == if is_locked { [(2, "b")] } else { [(1, "a"), (2, "b")] }
 }
+
+// The languages of a job whose files each declare one of these.
+fn languages_of(attribute: Str, tags: [Str]) -> Languages {
+  files = tags.map(tag => "<file {attribute}='{tag}'/>").join("")
+  read("<xliff><file/>{files}</xliff>").languages
+}
+
+test "a job has the most specific of the languages that it declares" {
+  expect read("<xliff srcLang='en' trgLang='fr'><file/></xliff>").languages
+    == Languages { source: "en", target: "fr" }
+  expect languages_of("source-language", [""]) == Languages {}
+  expect languages_of("source-language", ["en", "en-US", "", "EN"]) == Languages { source: "en-US" }
+  expect languages_of("target-language", ["de-AT", "de"]) == Languages { target: "de-AT" }
+}
+
+test "a job is refused if any two of its files declare languages that don't match" {
+  attribute = each("source-language", "target-language")
+  expect languages_of(attribute, ["en", "de"]) fails Problem { .. }
+  expect languages_of(attribute, ["en", "en-US", "en-GB"]) fails Problem { .. }
+  expect languages_of(attribute, ["en-US", "en", "en-GB"]) fails Problem { .. }
+}

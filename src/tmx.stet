@@ -1,0 +1,86 @@
+// Reads a TMX memory, and picks the entries that may earn a discount.
+import ./codes
+import ./documents { Document, Problem }
+import ./languages { Languages }
+import ./sentences { Sentence }
+
+// An entry's text in one language.
+pub data Variant { language: Text?, line: Text }
+pub type Entry = List<Variant>
+pub data Memory { source_language: Text?, entries: List<Entry> }
+
+pub fn read(file: [u8]) -> Memory {
+  text = documents.decode(file)
+  var document = documents.open(text, "tmx"), memory = Memory { source_language: none, entries: [] }
+  while document.next_child(1) {
+    match document.name() {
+      "header" => memory.source_language = header_language(document)
+      "body" => while document.next_child(2) {
+        if document.name() == "tu" { memory.entries.push(read_entry(edit document)) }
+      }
+      else => {}
+    }
+  }
+
+  memory
+}
+
+fn header_language(document: Document) -> Text? {
+  language = try languages.named(document.attribute("srclang"))
+  if language.equals_no_case_ascii("*all*") { none } else { language }
+}
+
+fn read_entry(edit document: Document) -> Entry {
+  depth = document.depth()
+  var entry = Entry()
+  while document.next_child(depth) {
+    if document.name() == "tuv" { entry.push(read_variant(edit document)) }
+  }
+
+  entry
+}
+
+fn read_variant(edit document: Document) -> Variant {
+  depth = document.depth()
+  language = languages.named(document.attribute("xml:lang") else document.attribute("lang"))
+  while document.next_child(depth) {
+    if document.name() == "seg" {
+      return Variant { language, line: codes.read_line(edit document) }
+    }
+  }
+
+  Variant { language, line: "" }
+}
+
+// An unusable entry is read as a blank line, which takes a number and does nothing else.
+pub fn Memory.usable(self, wanted: Languages) -> List<Sentence> {
+  source = wanted.source
+    else @source_language
+    else fail Problem { message: "its source language is unknown, so give one with --from" }
+
+  has_source = @entries.any(entry => entry.any(variant => variant.is_in(source)))
+  if not @entries.is_empty() and not has_source {
+    fail Problem { message: "it has no entry in {source}, so give its source language with --from" }
+  }
+
+  sentences.from_lines(@entries.map(entry => usable_line(entry, source, wanted.target)), :entry)
+}
+
+// With no target language, any will do.
+fn usable_line(entry: Entry, source: Str, target: Text?) -> Text {
+  first = entry.find_where(variant => variant.is_in(source)) else return ""
+  for at, other in entry {
+    if at != first and other.is_translation(target) { return entry[first].line }
+  }
+
+  ""
+}
+
+fn Variant.is_in(self, wanted: Str) -> Bool {
+  @language is some(language) and languages.matches(language, wanted)
+}
+
+fn Variant.is_translation(self, target: Text?) -> Bool {
+  if target is some(wanted) and not @is_in(wanted) { return false }
+  not sentences.billable_words(@line).is_empty()
+}

@@ -1,24 +1,37 @@
-// recount JOB --rate PRICE [--memory FILE]
+// recount JOB --rate PRICE [--memory FILE] [--from LANG] [--to LANG]
 import cli
 import io
 import system
 import ./comparison
 import ./documents
+import ./languages { Languages }
 import ./old_module { Rate }
 import ./report
 import ./sentences { Sentence }
+import ./tmx
 import ./xliff
 
 // Prices a translation job by the old word count and the new one, and shows which sentences moved
-// to a different rate. The job is XLIFF, or UTF-8 text with one sentence on each line.
+// to a different rate. The job may be XLIFF, and the memory TMX. Any other file is UTF-8 text with
+// one sentence on each line.
 data Options {
   job: cli.File,
   rate: Rate,         // the full price of one word, such as 0.12
   memory: cli.File?,  // the sentences that have been translated already
+  source: Text?,      // the language to match in a TMX memory, such as en-US
+  target: Text?,      // the language that its entries have to be translated into
 }
 
 Options is cli.Cli {
   job as "JOB", rate as "--rate PRICE", memory as "--memory FILE"
+  source as "--from LANG", target as "--to LANG"
+}
+
+fn Options.languages(self, declared: Languages) -> Languages {
+  Languages {
+    source: languages.named(@source) else declared.source,
+    target: languages.named(@target) else declared.target,
+  }
 }
 
 type Format = plain | xliff | tmx
@@ -49,33 +62,56 @@ spec fn was_read(file: cli.File, found: [Sentence]) -> Bool {
   }
 }
 
-fn read_job(file: cli.File) -> List<Sentence> {
+data Job { billed: List<Sentence>, languages: Languages }
+
+fn read_job(file: cli.File) -> Job {
   match format_of(file.text()) {
-    :plain => read_sentences(file)
+    :plain => Job { billed: read_sentences(file), languages: Languages {} }
     :xliff => {
       job = xliff.read(io.read(file.path())) catch documents.Problem(problem) {
         fail refusal(file, problem.message)
       }
 
-      job.billed()
+      Job { billed: job.billed(), languages: job.languages }
     }
     :tmx => fail refusal(file, "a job can't be TMX")
   }
 }
 
-spec fn job_was_read(file: cli.File, found: [Sentence]) -> Bool {
+spec fn job_was_read(file: cli.File, found: Job) -> Bool {
   match format_of(file.text()) {
-    :plain => was_read(file, found)
+    :plain => was_read(file, found.billed) and found.languages == Languages {}
     :xliff => any io.read(path, _) returned bytes {
-      path == file.path() and xliff.read(bytes) returns job and job.billed() == found
+      path == file.path()
+        and xliff.read(bytes) returns job
+        and job.billed() == found.billed
+        and job.languages == found.languages
     }
     :tmx => false
   }
 }
 
-fn read_memory(file: cli.File) -> List<Sentence> {
-  if format_of(file.text()) is :xliff { fail refusal(file, "a memory can't be XLIFF") }
-  read_sentences(file)
+fn read_memory(file: cli.File, wanted: Languages) -> List<Sentence> {
+  match format_of(file.text()) {
+    :plain => read_sentences(file)
+    :tmx => tmx.read(io.read(file.path())).usable(wanted) catch documents.Problem(problem) {
+      fail refusal(file, problem.message)
+    }
+    :xliff => fail refusal(file, "a memory can't be XLIFF")
+  }
+}
+
+spec fn memory_was_read(file: cli.File, wanted: Languages, found: [Sentence]) -> Bool {
+  match format_of(file.text()) {
+    :plain => was_read(file, found)
+    :tmx => any io.read(path, _) returned bytes {
+      path == file.path()
+        and tmx.read(bytes) returns memory
+        and memory.usable(wanted) returns usable
+        and usable == found
+    }
+    :xliff => false
+  }
 }
 
 fn run(options: Options) {
@@ -83,19 +119,23 @@ fn run(options: Options) {
   claim if succeeds {
     any comparison.compare(_, _, rate) returned compared {
       rate == options.rate
-        and job_was_read(options.job, compared.job)
-        and (if options.memory is some(file) {
-          was_read(file, compared.memory)
-        } else {
-          compared.memory.is_empty()
+        and (any read_job(_) returned job {
+          job_was_read(options.job, job)
+            and compared.job == job.billed
+            and if options.memory is some(file) {
+              memory_was_read(file, options.languages(job.languages), compared.memory)
+            } else {
+              compared.memory.is_empty()
+            }
         })
         and io.printed() == report.text(compared).bytes
     }
   }
 
   job = read_job(options.job)
-  memory = if options.memory is some(file) { read_memory(file) } else { [] }
-  io.write_stdout(report.text(comparison.compare(memory, job, options.rate)))
+  wanted = options.languages(job.languages)
+  memory = if options.memory is some(file) { read_memory(file, wanted) } else { [] }
+  io.write_stdout(report.text(comparison.compare(memory, job.billed, options.rate)))
 }
 
 fn main() -> u8 {

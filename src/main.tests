@@ -596,3 +596,302 @@ test "a job whose files disagree on a language is refused, even with no memory" 
   job = "<xliff><file target-language='de'/><file target-language='fr'/></xliff>"
   expect_refusal(ran("two.xlf --rate 1", [("two.xlf", job)]), "two.xlf")
 }
+
+test "targets, notes and suggested matches aren't billed" with scenarios {
+  job = """
+    <?xml version="1.0" encoding="UTF-8"?>
+    <xliff version="1.2" xmlns="urn:oasis:names:tc:xliff:document:1.2">
+    <file original="manual.html" datatype="html"
+      source-language="en-US" target-language="de-DE"><body>
+    <trans-unit id="a">
+      <source>Press <g id="1" ctype="bold">Start</g> to begin the cycle.</source>
+      <target>Drücken Sie Start.</target>
+      <note>Keep this short.</note></trans-unit>
+    <trans-unit id="b">
+      <source>Rinse the filter in warm water once a week.</source>
+      <alt-trans><source>Rinse the filter.</source>
+      <target>Filter spülen.</target></alt-trans></trans-unit>
+    <trans-unit id="c"><source>Rinse the filter in warm
+        water once a month.</source></trans-unit>
+    </body></file>
+    </xliff>
+
+    """
+  memory = """
+    <?xml version="1.0" encoding="UTF-8"?>
+    <!DOCTYPE tmx SYSTEM "tmx14.dtd">
+    <tmx version="1.4">
+    <header srclang="en-US" segtype="sentence" datatype="html"/>
+    <body>
+    <tu>
+      <tuv xml:lang="en-US"><seg>Close the lid.</seg></tuv>
+      <tuv xml:lang="de-DE"><seg>Deckel schließen.</seg></tuv></tu>
+    <tu>
+      <note>Checked by the client.</note>
+      <tuv xml:lang="de-DE"><seg>Mit Start beginnt der Zyklus.</seg></tuv>
+      <tuv xml:lang="EN-us"><seg>Press Start to begin the cycle.</seg></tuv></tu>
+    </body>
+    </tmx>
+
+    """
+  expected = """
+    Match           Paid    Old    New  Change
+    100%             25%      0      6      +6
+    95-99%           40%      0      0       0
+    85-94%           60%      0      9      +9
+    75-84%           80%      8      0      -8
+    no match        100%     18      9      -9
+    Words                    26     24      -2
+    Weighted words        24.40  15.90   -8.50
+    Price                  2.93   1.91   -1.02
+
+    Sentences that moved to a different rate: 2
+
+    Segment 1: was 8 words paid at 80%, now 6 words paid at 25%
+      sentence                         Press <g>Start</g> to begin the cycle.
+      old match   75%  memory entry 2  Press Start to begin the cycle.
+      new match  100%  memory entry 2  Press Start to begin the cycle.
+
+    Segment 3: was 9 words paid at 100%, now 9 words paid at 60%
+      sentence                        Rinse the filter in warm water once a month.
+      old match  none
+      new match   88%  job segment 2  Rinse the filter in warm water once a week.
+
+    Sentences with the same rate and a different word count: 0
+
+    """
+  expect ran("job.xlf --memory memory.tmx --rate 0.12", [("job.xlf", job), ("memory.tmx", memory)])
+    == CommandResult { stdout: expected }
+}
+
+test "codes become tags, in the job and in the memory" with scenarios {
+  job = """
+    <?xml version="1.0" encoding="UTF-8"?>
+    <xliff version="1.2" xmlns="urn:oasis:names:tc:xliff:document:1.2">
+    <file original="manual.html" datatype="html"
+      source-language="en-US" target-language="de-DE"><body>
+    <trans-unit id="1">
+      <source>Ask <bpt id="1">&lt;a href="rd.html"&gt;</bpt>R&amp;D<ept id="1">&lt;/a&gt;</ept> at the caf&#233;<!-- or the desk --><ph id="2">\{image: <sub>a cup of tea</sub>}</ph></source>
+    </trans-unit>
+    <trans-unit id="2">
+      <source>One<ph id="1">&lt;/b&gt;&lt;BR /&gt;</ph>two<x id="2" ctype="lb"/>thr<x id="3"/>ee</source>
+    </trans-unit>
+    <trans-unit id="3">
+      <source><![CDATA[Dear <b>Ann</b>, sign <your name> here]]></source>
+    </trans-unit>
+    </body></file>
+    </xliff>
+
+    """
+  memory = """
+    <?xml version="1.0" encoding="UTF-8"?>
+    <tmx version="1.4">
+    <header srclang="en" segtype="sentence" datatype="html"/>
+    <body>
+    <tu>
+      <tuv xml:lang="en"><seg>Ask <hi>R&amp;D</hi> at the café</seg></tuv>
+      <tuv xml:lang="de"><seg>Fragen Sie im Café</seg></tuv></tu>
+    <tu>
+      <tuv xml:lang="en"><seg>One<ph type="lb"/>two three</seg></tuv>
+      <tuv xml:lang="de"><seg>Eins zwei drei</seg></tuv></tu>
+    </body>
+    </tmx>
+
+    """
+  expected = """
+    Match           Paid    Old   New  Change
+    100%             25%      0     8      +8
+    95-99%           40%      0     0       0
+    85-94%           60%      8     0      -8
+    75-84%           80%      0     0       0
+    no match        100%     14     6      -8
+    Words                    22    14      -8
+    Weighted words        18.80  8.00  -10.80
+    Price                  1.88  0.80   -1.08
+
+    Sentences that moved to a different rate: 2
+
+    Segment 1: was 8 words paid at 60%, now 5 words paid at 25%
+      sentence                         Ask <g>R&D</g> at the café<x/>
+      old match   87%  memory entry 1  Ask <g>R&D</g> at the café
+      new match  100%  memory entry 1  Ask <g>R&D</g> at the café
+
+    Segment 2: was 7 words paid at 100%, now 3 words paid at 25%
+      sentence                         One<br/>two<br/>thr<x/>ee
+      old match  none
+      new match  100%  memory entry 2  One<br/>two three
+
+    Sentences with the same rate and a different word count: 1
+
+    Segment 3: was 7 words paid at 100%, now 6 words paid at 100%
+      sentence           Dear <b>Ann</b>, sign <your name> here
+      old match  none
+      new match  none
+
+    """
+  expect ran("job.xlf --memory memory.tmx --rate 0.10", [("job.xlf", job), ("memory.tmx", memory)])
+    == CommandResult { stdout: expected }
+}
+
+test "options give the languages of a plain job" with scenarios {
+  job = """
+    Open the valve.
+    Close the lid.
+    Turn off the pump.
+    Rinse the filter.
+
+    """
+  memory = """
+    <?xml version="1.0" encoding="UTF-8"?>
+    <tmx version="1.4">
+    <header srclang="*all*" segtype="sentence" datatype="html"/>
+    <body>
+    <tu>
+      <tuv xml:lang="en-US"><seg>Open the valve.</seg></tuv>
+      <tuv xml:lang="fr-FR"><seg>Ouvrez la vanne.</seg></tuv></tu>
+    <tu>
+      <tuv xml:lang="en-US"><seg>Close the lid.</seg></tuv>
+      <tuv xml:lang="de-DE"><seg> <ph>&lt;b&gt;</ph> </seg></tuv></tu>
+    <tu>
+      <tuv xml:lang="en-GB"><seg>Turn off the pump.</seg></tuv>
+      <tuv xml:lang="de-DE"><seg>Pumpe ausschalten.</seg></tuv></tu>
+    <tu>
+      <tuv xml:lang="en"><seg>Rinse the <hi>filter</hi>.</seg></tuv>
+      <tuv xml:lang="fr-FR"><seg>Rincez le filtre.</seg></tuv>
+      <tuv xml:lang="de-AT"><seg>Filter spülen.</seg></tuv></tu>
+    </body>
+    </tmx>
+
+    """
+  expected = """
+    Match           Paid    Old    New  Change
+    100%             25%      0      3      +3
+    95-99%           40%      0      0       0
+    85-94%           60%      0      0       0
+    75-84%           80%      0      0       0
+    no match        100%     13     10      -3
+    Words                    13     13       0
+    Weighted words        13.00  10.75   -2.25
+    Price                  1.30   1.08   -0.22
+
+    Sentences that moved to a different rate: 1
+
+    Line 4: was 3 words paid at 100%, now 3 words paid at 25%
+      sentence                         Rinse the filter.
+      old match  none
+      new match  100%  memory entry 4  Rinse the <g>filter</g>.
+
+    Sentences with the same rate and a different word count: 0
+
+    """
+  expect ran("job.txt --memory memory.TMX --from en-US --to de --rate 0.10", [
+    ("job.txt", job),
+    ("memory.TMX", memory),
+  ]) == CommandResult { stdout: expected }
+}
+
+test "the job's languages come before the memory's header" with scenarios {
+  job = """
+    <?xml version="1.0" encoding="UTF-8"?>
+    <xliff version="1.2" xmlns="urn:oasis:names:tc:xliff:document:1.2">
+    <file original="manual.html" datatype="html" source-language="de" target-language="fr"><body>
+    <trans-unit id="1"><source>Ventil <g id="1">jetzt</g> öffnen.</source></trans-unit>
+    <trans-unit id="2"><source>Deckel jetzt schließen.</source></trans-unit>
+    </body></file>
+    </xliff>
+
+    """
+  memory = """
+    <?xml version="1.0" encoding="UTF-8"?>
+    <tmx version="1.4">
+    <header srclang="en-US" segtype="sentence" datatype="html"/>
+    <body>
+    <tu>
+      <tuv xml:lang="en-US"><seg>Close the lid now.</seg></tuv>
+      <tuv xml:lang="de-DE"><seg>Deckel jetzt schließen.</seg></tuv></tu>
+    <tu>
+      <tuv xml:lang="en-US"><seg>Open the valve now.</seg></tuv>
+      <tuv xml:lang="de-DE"><seg>Ventil jetzt öffnen.</seg></tuv>
+      <tuv xml:lang="fr-FR"><seg>Ouvrez la vanne.</seg></tuv></tu>
+    </body>
+    </tmx>
+
+    """
+  expected = """
+    Match           Paid   Old   New  Change
+    100%             25%     0     3      +3
+    95-99%           40%     0     0       0
+    85-94%           60%     0     0       0
+    75-84%           80%     0     0       0
+    no match        100%     8     3      -5
+    Words                    8     6      -2
+    Weighted words        8.00  3.75   -4.25
+    Price                 0.80  0.38   -0.42
+
+    Sentences that moved to a different rate: 1
+
+    Segment 1: was 5 words paid at 100%, now 3 words paid at 25%
+      sentence                         Ventil <g>jetzt</g> öffnen.
+      old match  none
+      new match  100%  memory entry 2  Ventil jetzt öffnen.
+
+    Sentences with the same rate and a different word count: 0
+
+    """
+  expect ran("job.xlf --memory memory.tmx --rate 0.10", [("job.xlf", job), ("memory.tmx", memory)])
+    == CommandResult { stdout: expected }
+}
+
+test "a memory whose source language is unknown is refused" with scenarios {
+  job = """
+    Open the valve.
+
+    """
+  memory = """
+    <?xml version="1.0" encoding="UTF-8"?>
+    <tmx version="1.4">
+    <header srclang="*all*" segtype="sentence" datatype="html"/>
+    <body>
+    <tu>
+      <tuv xml:lang="en-US"><seg>Open the valve.</seg></tuv>
+      <tuv xml:lang="fr-FR"><seg>Ouvrez la vanne.</seg></tuv></tu>
+    </body>
+    </tmx>
+
+    """
+  expect_refusal(
+    ran("job.txt --memory memory.tmx --rate 0.10", [("job.txt", job), ("memory.tmx", memory)]),
+    "--from",
+  )
+}
+
+test "each option comes before the job's language, and only a TMX memory heeds it" with scenarios {
+  job = "<xliff srcLang='en' trgLang='de'><file><unit><segment><source>Stop<x/></source>"
+    + "</segment></unit></file></xliff>"
+  entries = [("en", "de"), ("en", "fr"), ("nl", "de"), ("nl", "fr")].map(((source, target)) => {
+    "<tu><tuv xml:lang='{source}'><seg>Stop</seg></tuv>"
+      + "<tuv xml:lang='{target}'><seg>a</seg></tuv></tu>"
+  })
+
+  with_files("Stop", "", () => {
+    write_file("job.xlf", job)
+    write_file("memory.tmx", "<tmx><body>{entries.join("")}</body></tmx>")
+    for at, options in ["--from= --to=", "--to fr", "--from nl", "--from NL-be --to fr"] {
+      printed = run_command("job.xlf --memory memory.tmx --rate 1 {options}").stdout
+      expect printed.contains("new match  100%  memory entry {at + 1}  Stop\n")
+      expect run_command("job.xlf --memory memory --rate 1 {options}").stdout
+        .contains("new match  100%  memory line 1  Stop\n")
+    }
+  })
+}
+
+test "a memory that can't be used is named" with scenarios {
+  memory = each(
+    "<tmx><header srclang='en'/><body>",
+    "<xliff/>",
+    "<tmx/>",
+    "<tmx><header srclang='en'/><body><tu/></body></tmx>",
+  )
+  files: List<(Str, [u8])> = [("job", "Stop."), ("old.tmx", memory)]
+  expect_refusal(ran("job --memory old.tmx --rate 1", files), "old.tmx")
+}

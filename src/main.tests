@@ -2,6 +2,7 @@
 import server/scenarios { CommandResult, run_command, write_file }
 import ./drafts { Drafts }
 import ./plain_report
+import ./xml_drafts { Dialect, Encoding, Entries, Units }
 
 fn with_files(memory: Str, job: Str, scene: fn()) {
   scenarios.run(main, autostart: false, files: [("memory", memory), ("job", job)], scene)
@@ -55,8 +56,31 @@ test "the report says what a plain version's does" (memory: Drafts, job: Drafts,
       "job --memory memory --rate {rate_cents / 100}.{(rate_cents % 100).zero_pad(2)}"
     )
     expect ran.exit_code == 0 and ran.stderr == ""
-    squeezed = ran.stdout.lines().map(line => line.words().list().join(" ") + "\n").join("")
-    expect squeezed == plain_report.report(memory, job, rate_cents)
+    expect squeezed(ran.stdout) == plain_report.report(memory, job, rate_cents)
+  })
+}
+
+fn squeezed(printed: Str) -> Text {
+  printed.lines().map(line => line.words().list().join(" ") + "\n").join("")
+}
+
+test "XLIFF and TMX get the report of plain files of their unlocked segments and usable entries" (
+  memory: Entries,
+  job: Units,
+  dialect: Dialect,
+  encodings: (Encoding, Encoding),
+) with scenarios {
+  with_files(xml_drafts.plain_memory(memory), xml_drafts.plain_job(job), () => {
+    write_file("memory.tmx", encodings.0.encode(xml_drafts.tmx(memory)))
+    write_file("job.xlf", encodings.1.encode(xml_drafts.xliff(job, dialect)))
+    from_plain = run_command("job --memory memory --rate 0.125")
+    from_xml = run_command("job.xlf --memory memory.tmx --rate 0.125")
+    expect from_xml.exit_code == 0 and from_xml.stderr == ""
+    expect squeezed(from_xml.stdout)
+      == squeezed(from_plain.stdout)
+        .replace("\nLine ", "\nSegment ")
+        .replace("job line", "job segment")
+        .replace("memory line", "memory entry")
   })
 }
 

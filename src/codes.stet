@@ -3,12 +3,12 @@ import ./documents { Document }
 import ./tags
 
 // What an element leaves in the line, before and after its content. A code leaves no content.
-table Role   | start: Str | end: Str | is_code: Bool {
-  opening    | "<g>"      | ""       | true
-  closing    | "</g>"     | ""       | true
-  standalone | "<x/>"     | ""       | true
-  wrapper    | "<g>"      | "</g>"   | false
-  other      | ""         | ""       | false
+pub table Role | start: Str | end: Str | is_code: Bool {
+  opening      | "<g>"      | ""       | true
+  closing      | "</g>"     | ""       | true
+  standalone   | "<x/>"     | ""       | true
+  wrapper      | "<g>"      | "</g>"   | false
+  other        | ""         | ""       | false
 }
 
 table role_of(name: Str) -> Role {
@@ -20,6 +20,16 @@ table role_of(name: Str) -> Role {
 }
 
 const line_break = "<br/>"
+
+// So what's proved of the tags in a line holds for the ones that are put there.
+pub proof fn codes_become_tags(role: Role) {
+  claim every tag in [role.start, role.end] {
+    tag.is_empty() or (tags.is_well_formed(tag.bytes) and not tags.has_layout_name(tag.bytes))
+  }
+
+  claim tags.is_well_formed(line_break.bytes) and tags.has_layout_name(line_break.bytes)
+}
+
 const spaces = ascii_set(" \t\r\n")
 
 pub fn is_code(name: Str) -> Bool { role_of(name).is_code }

@@ -65,6 +65,8 @@ spec fn was_read(file: cli.File, found: [Sentence]) -> Bool {
 data Job { billed: List<Sentence>, languages: Languages }
 
 fn read_job(file: cli.File) -> Job {
+  claim if succeeds { job_was_read(file, result) }
+
   match format_of(file.text()) {
     :plain => Job { billed: read_sentences(file), languages: Languages {} }
     :xliff => {
@@ -92,6 +94,8 @@ spec fn job_was_read(file: cli.File, found: Job) -> Bool {
 }
 
 fn read_memory(file: cli.File, wanted: Languages) -> List<Sentence> {
+  claim if succeeds { memory_was_read(file, wanted, result) }
+
   match format_of(file.text()) {
     :plain => read_sentences(file)
     :tmx => tmx.read(io.read(file.path())).usable(wanted) catch documents.Problem(problem) {

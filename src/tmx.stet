@@ -1,4 +1,5 @@
 // Reads a TMX memory, and picks the entries that may earn a discount.
+import unicode
 import ./codes
 import ./documents { Document, Problem }
 import ./languages { Languages }
@@ -54,6 +55,32 @@ fn read_variant(edit document: Document) -> Variant {
 
 // An unusable entry is read as a blank line, which takes a number and does nothing else.
 pub fn Memory.usable(self, wanted: Languages) -> List<Sentence> {
+  spec known = wanted.source else @source_language
+  claim succeeds
+    == (known is some(language)
+      and (@entries.is_empty() or any entry in @entries {
+        any variant in entry { variant.is_in(language) }
+      }))
+
+  // Only a sentence that has been translated earns a discount, under its entry's number.
+  claim if succeeds and known is some(language) {
+    every sentence in result {
+      sentence.unit == :entry
+        and @entries.get(sentence.line - 1) is some(entry)
+        and translated(entry, language, wanted.target) is some(line)
+        and sentence.text == unicode.trim(line)
+        and sentence.words == sentences.billable_words(line)
+    }
+  }
+
+  // Each of those is there, in order, unless it's blank.
+  claim if succeeds and known is some(language) {
+    result.map(sentence => sentence.line - 1) == range_list(0, @entries.size).filter(at => {
+      translated(@entries[at], language, wanted.target) is some(line)
+        and not unicode.trim(line).is_empty()
+    })
+  }
+
   source = wanted.source
     else @source_language
     else fail Problem { message: "its source language is unknown, so give one with --from" }
@@ -66,8 +93,22 @@ pub fn Memory.usable(self, wanted: Languages) -> List<Sentence> {
   sentences.from_lines(@entries.map(entry => usable_line(entry, source, wanted.target)), :entry)
 }
 
+// The entry's first line in the source language, if another has a word in the target language.
+spec fn translated(entry: Entry, source: Str, target: Text?) -> Text? {
+  first = try entry.find_where(variant => variant.is_in(source))
+  has_translation = any at, other in entry {
+    at != first
+      and (if target is some(wanted) { other.is_in(wanted) })
+      and if sentences.billable_words(other.line) returns words { words.size > 0 }
+  }
+
+  if has_translation { entry[first].line } else { none }
+}
+
 // With no target language, any will do.
 fn usable_line(entry: Entry, source: Str, target: Text?) -> Text {
+  claim result == (translated(entry, source, target) else "")
+
   first = entry.find_where(variant => variant.is_in(source)) else return ""
   for at, other in entry {
     if at != first and other.is_translation(target) { return entry[first].line }

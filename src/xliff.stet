@@ -1,4 +1,5 @@
 // Reads the segments of an XLIFF 1.2 or 2 job.
+import unicode
 import ./codes
 import ./documents { Document, Problem }
 import ./languages { Languages }
@@ -48,7 +49,11 @@ fn declared_languages(document: Document, source: Str, target: Str) -> Languages
 
 // Returns the most specific, since whatever matches that one matches them all.
 fn agreed(declared: [Text]) -> Text? {
-  distinct = Set.of(declared.map(tag => tag.lower_ascii())).keys()
+  claim succeeds == every a in declared {
+    every b in declared { languages.matches(a, b) }
+  }
+
+  distinct = Set.of(declared).keys()
   if not distinct.all(a => distinct.all(b => languages.matches(a, b))) {
     fail Problem { message: "its files declare languages that don't match" }
   }
@@ -95,6 +100,20 @@ fn read_marks(edit document: Document) -> List<Text> {
 
 // A locked segment is read as a blank line, which takes a number and does nothing else.
 pub fn Job.billed(self) -> List<Sentence> {
+  // Only unlocked segments are billed or matched, each under its own number.
+  claim every sentence in result {
+    sentence.unit == :segment
+      and @segments.get(sentence.line - 1) is some(segment)
+      and not segment.is_locked
+      and sentence.text == unicode.trim(segment.line)
+      and sentence.words == sentences.billable_words(segment.line)
+  }
+
+  // Each is billed once, in order, unless it's blank.
+  claim result.map(sentence => sentence.line - 1) == range_list(0, @segments.size).filter(at => {
+    not @segments[at].is_locked and not unicode.trim(@segments[at].line).is_empty()
+  })
+
   lines = @segments.map(segment => if segment.is_locked { Text() } else { segment.line })
   sentences.from_lines(lines, :segment)
 }

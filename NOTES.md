@@ -55,13 +55,15 @@
 ### XLIFF and TMX
 - The byte-order mark decides the encoding, whatever the XML declaration says.
 - XML isn't well formed if it uses a prefix that it hasn't declared.
-- An element is XLIFF's or TMX's if it's in the root's namespace, or in none. So `<my:ph>` is no code.
+- An element is XLIFF's or TMX's if it's in the root's namespace, or in none. So `<my:ph>` is no
+  code.
 - Units are looked for only in a `file`, `body`, `group` or `bin-unit`, and not in a header, a
   skeleton or a tool's own element. A unit with no `source` has no segment, and takes no number.
 - A segment's `mrk` inside another is part of the outer one, and one inside a code is lost with it.
   Text between the marks of a `seg-source` isn't billed.
-- Only `translate="no"`, spelled just so, locks a segment. On a `segment`, a `mrk` or a `bin-unit` it
-  does nothing, and nor does a default that a DOCTYPE gives.
+- Only `translate="no"`, spelled just so, locks a segment. On a `segment`, a `mrk` or a `bin-unit`
+  it does nothing, and nor does a default that a DOCTYPE gives.
 - Every two `file`s have to match, so `en`, `en-US` and `en-GB` are refused, even with `--from`.
-- An empty language is the same as none. A `tuv` with no `xml:lang` goes by its `lang`, as in old TMX.
+- An empty language is the same as none. A `tuv` with no `xml:lang` goes by its `lang`, as in old
+  TMX.
 - If any language will do as the target, so will a second `tuv` in the source language, or in none.

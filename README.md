@@ -12,8 +12,8 @@ The old module's rate function prices both.
 `stet build` writes tmp/main, and the folder main.foreign that has to stay beside it. Building needs
 Python 3.11 or later and a C compiler.
 
-The job and the optional memory are UTF-8 text, with one source sentence on each line. `--rate` is
-the full price of one word.
+The job and the optional memory are UTF-8 text, with one source sentence on each line, or else XLIFF
+and TMX, as described below. `--rate` is the full price of one word.
 
 ```
 $ tmp/main example/job.txt --memory example/memory.txt --rate 0.12
@@ -47,11 +47,41 @@ Line 4: was 9 words paid at 100%, now 9 words paid at 60%
 Sentences with the same rate and a different word count: 0
 ```
 
-It exits with 2 for a wrong option, a file that isn't UTF-8 or a failed read or write, and with 1 if
-the price is too large to hold or the old module's count is refused.
+It exits with 2 for a wrong option, a plain file that isn't UTF-8, XLIFF or TMX that's refused, or a
+failed read or write, and with 1 if the price is too large to hold or the old module's count is
+refused.
 
-A job of 10,000 sentences against 100,000 takes about 10 seconds. A long job whose lines are all
-made from the same few words is slower: 50,000 such lines take about 25 seconds.
+A job of 10,000 sentences against 100,000 takes 10 to 15 seconds, in any format. A long job whose
+lines are all made from the same few words is slower: 50,000 such lines take about 25 seconds.
+
+## XLIFF and TMX
+A job whose name ends in `.xlf`, `.xliff`, `.sdlxliff` or `.mqxliff` is XLIFF 1.2 or 2, and a memory
+ending in `.tmx` is TMX, in any case. They may be UTF-8, or UTF-16 with a byte-order mark, and
+either goes with a plain file.
+
+- **Segments.** In 1.2, a segment is a `trans-unit`'s own `source`, or instead each `mrk` with
+  `mtype="seg"` in its `seg-source`. In 2, it's each `segment`'s `source`. It's locked if the
+  nearest `translate` on its unit, groups or file says `no`, and is then neither billed nor matched.
+- **Entries.** A `tu`'s sentence is its first `tuv` in the source language. It earns discounts only
+  if another `tuv` is in the target language and has a word.
+- **Languages.** `--from LANG` and `--to LANG` give them, and matter only for TMX. One that isn't
+  given comes from an XLIFF job. Failing that, the source is the TMX header's `srclang`, unless
+  that's `*all*`, and any target will do. Case is ignored, and `en` matches `en-US` and `en-GB`,
+  which don't match each other.
+- **Lines.** Each segment or entry becomes one line, which is read as a plain file's is. Its text is
+  decoded, comments are dropped, and each run of spaces, tabs and line ends becomes one space.
+  - A code loses its content. `bpt`, `bx` and `sc` become `<g>`; `ept`, `ex` and `ec` become `</g>`;
+    `ph`, `x`, `it` and `ut` become `<x/>`.
+  - But it becomes `<br/>` if its content holds a layout tag, or it has `ctype="lb"`, `type="lb"` or
+    `subType="xlf:lb"`.
+  - `g`, `pc` and `hi` keep their content, between `<g>` and `</g>`. Any other element leaves just
+    its content.
+- **The report** says `Segment 3`, `job segment 3` and `memory entry 3`. Those that are locked,
+  blank or unusable take a number too.
+- **These are refused:** XML that isn't well formed, has the wrong root or uses an entity that its
+  DOCTYPE declares; a job named as TMX, or a memory as XLIFF; a job whose `file`s declare languages
+  that don't match; and a memory whose source language is unknown, or that has entries but none in
+  it.
 
 ## How the new count reads a line
 - **A layout tag is read as a space,** so `<li>One</li><li>Two</li>` is one sentence of 2 words. The
@@ -73,6 +103,13 @@ made from the same few words is slower: 50,000 such lines take about 25 seconds.
   change the count.
 - A loose quote may end a value that was left open before it, so `<y a='1 <a href=it's>` is one
   unpaid tag. The old count keeps its own reading of broken markup.
+- Only a code that becomes `<br/>` parts words. Other codes part none, so `one<x ctype="x-tab"/>two`
+  is 1 word. XLIFF 2's `originalData` isn't read, so a line break that's only there parts none
+  either.
+- `sub` text inside a code, such as a footnote or a picture's description, isn't billed.
+- A tool's own way of locking a segment, such as `locked="true"`, isn't read.
+- A DOCTYPE's outline is checked, but not all of XML's grammar for each declaration in it. A
+  namespace of over 4,096 bytes is refused.
 - Languages that are written without spaces between words, such as Chinese, Japanese and Thai, aren't
   supported.
 
@@ -105,20 +142,32 @@ made from the same few words is slower: 50,000 such lines take about 25 seconds.
   tags are gone and their layout tags are spaces, each sentence with words has the same size and
   band in the new count, and the rate function is given the same totals. That it then returns the
   same price is only tested. So is a tag in front of a file's byte-order mark.
+- **Segments.** Of the segments that were found, each that's unlocked and isn't blank is one
+  sentence, under its own number, and no other is billed or matched. Finding the segments and their
+  locks is only tested, and so is leaving out targets, notes and suggested matches.
+- **Entries.** Of the entries that were found, just those with a word in another `tuv` in the target
+  language are matched, each by its first `tuv` in the source language and under its own number.
+  Finding the entries, which languages match, and the order in which the options, the job and the
+  header give them are only tested.
+- **Codes.** `<g>`, `</g>` and `<x/>` are well-formed formatting tags, and `<br/>` is a layout tag,
+  so the rules for tags hold for them. Making the line is only tested, so the whole rule that
+  changing codes never changes the count is too.
 - **Prices.** Each price is the old rate function's answer for that count's totals, at the rate that
   was given. What that function works out is only tested.
 - **The report.** The command prints the report for the files that were named. It has an entry for
   every sentence whose band changed, and a sentence is picked as moved only if its band changed. The
-  row for a match has that match's score, file, line and text. The rest of an entry, the heading
+  row for a match has that match's score, file, number and text. The rest of an entry, the heading
   that it's under and the table of totals are only tested.
 
-**Checked on every run:** the old module gives one count for each sentence, each of its matches is in
-the memory, and it puts each match's score in the band that the new count would.
+**Checked on every run:** the old module gives one count for each sentence, each of its matches is
+in the memory, and it puts each match's score in the band that the new count would.
 
 **Only tested,** besides what's named above:
 - All of the Python, the options, the exit codes, the speed, and that a valid job succeeds.
 - That case, punctuation and invisible characters are ignored when words are compared, and that
   decimal points, en dashes and signs are compared as above.
 - That the whole report says what a slow, plain version's does, on generated jobs.
+- Reading XML, telling a file's format by its name, and that generated XLIFF and TMX get the same
+  report as plain files do.
 - That both counts take the same spellings as tags, apart from prose. They also differ on a quote
   that never ends, and on a tag inside what begins like one. NOTES.md has examples.

@@ -1,6 +1,5 @@
 // Reads an XLIFF or TMX file as XML, an element at a time. Nothing here recurses, or builds a tree,
 // so a file may be as deep or as long as it likes.
-import charset
 import xml
 import ./prolog
 
@@ -13,15 +12,24 @@ pub type Document {
 }
 
 pub fn decode(file: [u8]) -> Text {
-  encoding = match file.be16(0) {
-    some(0xfffe) => "utf-16le"
-    some(0xfeff) => "utf-16be"
-    else => "utf-8"
+  text = match file.be16(0) {
+    some(0xfffe) => from_utf16(file, high: 1)
+    some(0xfeff) => from_utf16(file, high: 0)
+    else => (copy file).into_text()
   }
 
-  charset.decode_strict(file, encoding) catch _ {
-    fail Problem { message: "it isn't UTF-8, or UTF-16 with a byte-order mark" }
-  }
+  text else fail Problem { message: "it isn't UTF-8, or UTF-16 with a byte-order mark" }
+}
+
+// `high` is the place of each unit's high byte.
+fn from_utf16(file: [u8], high: Int) -> Text? {
+  if file.size % 2 != 0 { return none }
+  units =
+    List.filled_by(file.size / 2, at => u16(file[2 * at + high]) * 256 + file[2 * at + 1 - high])
+  text = Text.from_utf16(units)
+
+  // Half of a surrogate pair has been replaced, and so doesn't come back.
+  if text.to_utf16() == units { text } else { none }
 }
 
 // Starts at the root, which has to have this name. The reader knows no entities but XML's own five.

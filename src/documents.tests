@@ -1,3 +1,5 @@
+import ./xml_drafts { Encoding }
+
 // The names of the root's children.
 fn children(file: [u8]) -> List<Text> {
   text = decode(file)
@@ -8,20 +10,20 @@ fn children(file: [u8]) -> List<Text> {
 
 test "UTF-8 and UTF-16 are read alike, whatever the declaration says" {
   text = `<?xml version="1.0" encoding="` + each("UTF-8", "UTF-16") + `"?><tmx><é𐐀/></tmx>`
-  marked = "\u{feff}{text}"
-  expect children(text) == ["é𐐀"]
-  expect children(marked) == ["é𐐀"]
-  expect children(charset.encode_utf16(marked, :little)) == ["é𐐀"]
-  expect children(charset.encode_utf16(marked, :big)) == ["é𐐀"]
+  expect children("\u{feff}{text}") == ["é𐐀"]
+  for encoding in Encoding.all { expect children(encoding.encode(text)) == ["é𐐀"] }
 }
 
 test "any other encoding is refused, and so is damaged UTF-16" {
-  start = charset.encode_utf16("\u{feff}<tmx>", :big)
-  end = charset.encode_utf16("</tmx>", :big)
+  start = Encoding.utf16_big.encode("<tmx>")
+  end = copy Encoding.utf16_big.encode("</tmx>")[2..]
   expect children(start + end) == []
   expect children(concat([start, [0xd8, 0], end])) fails Problem { .. }
   expect children(concat([start, end, [0]])) fails Problem { .. }
-  expect children(charset.encode_utf16("<tmx/>", each(:little, :big))) fails Problem { .. }
+  expect children(each(Encoding.utf16_little, :utf16_big).encode("<tmx/>")[2..]) fails Problem {
+    ..,
+  }
+
   expect children(concat(["<tmx>", [0xe9], "</tmx>"])) fails Problem { .. }
 }
 

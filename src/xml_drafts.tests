@@ -1,6 +1,5 @@
 // Writes generated lines as XLIFF and TMX, among text that mustn't be billed or matched. It goes by
 // the requirements, and shares no code with the readers.
-import charset
 import ./drafts { Draft, Tag }
 
 pub type Translate = unsaid | yes | no
@@ -20,12 +19,15 @@ pub type Entries = List<Entry> where it.size <= 5
 
 pub type Encoding = utf8 | utf16_little | utf16_big
 
+// UTF-16 gets a byte-order mark.
 pub fn Encoding.encode(self, text: Str) -> List<u8> {
-  match self {
-    :utf8 => copy text.bytes
-    :utf16_little => charset.encode_utf16("\u{feff}{text}", :little)
-    :utf16_big => charset.encode_utf16("\u{feff}{text}", :big)
+  if self is :utf8 { return copy text.bytes }
+  var bytes = List<u8>()
+  for unit in "\u{feff}{text}".to_utf16() {
+    if self is :utf16_big { bytes.put_be16(unit) } else { bytes.put_le16(unit) }
   }
+
+  bytes
 }
 
 // A code for each tag, and the tag that it's read as.

@@ -51,7 +51,7 @@ It exits with 2 for a wrong option, a plain file that isn't UTF-8, XLIFF or TMX 
 failed read or write, and with 1 if the price is too large to hold or the old module's count is
 refused.
 
-A job of 10,000 sentences against 100,000 takes 10 to 15 seconds, in any format. A long job whose
+A job of 10,000 sentences against 100,000 takes 10 to 20 seconds, in any format. A long job whose
 lines are all made from the same few words is slower: 50,000 such lines take about 25 seconds.
 
 ## XLIFF and TMX
@@ -108,8 +108,7 @@ either goes with a plain file.
   either.
 - `sub` text inside a code, such as a footnote or a picture's description, isn't billed.
 - A tool's own way of locking a segment, such as `locked="true"`, isn't read.
-- A DOCTYPE's outline is checked, but not all of XML's grammar for each declaration in it. A
-  namespace of over 4,096 bytes is refused.
+- A DOCTYPE's outline is checked, but not all of XML's grammar for each part of it.
 - Languages that are written without spaces between words, such as Chinese, Japanese and Thai, aren't
   supported.
 

@@ -1,6 +1,7 @@
 // Turns a segment or an entry into one line, with a plain tag in place of each code.
 import ./documents { Document }
 import ./tags
+import ./xml_syntax { spaces }
 
 // What an element leaves in the line, before and after its content. A code leaves no content.
 pub table Role | start: Str | end: Str | is_code: Bool {
@@ -30,8 +31,6 @@ pub proof fn codes_become_tags(role: Role) {
   claim tags.is_well_formed(line_break.bytes) and tags.has_layout_name(line_break.bytes)
 }
 
-const spaces = ascii_set(" \t\r\n")
-
 pub fn is_code(name: Str) -> Bool { role_of(name).is_code }
 
 // Reads to the end of the element that has just begun.
@@ -39,7 +38,7 @@ pub fn read_line(edit document: Document) -> Text {
   var line = "", open = List<Role>()
   loop {
     match document.next() {
-      :text => line.add(document.text())
+      :text(text) => line.add(text)
       :open => {
         role = role_of(document.name())
         if role.is_code {

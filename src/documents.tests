@@ -45,6 +45,20 @@ test "XML that isn't well formed is refused, even in what's skipped" {
     "<tmx><a><b c=d/></a></tmx>",
     "<tmx><a><b c='1' c='2'/></a></tmx>",
     "<tmx><my:a/></tmx>",
+    "<tmx><a my:b='1'/></tmx>",
+    "<tmx><a xmlns:my='m'/><my:a/></tmx>",
+    "<tmx><a></ab></tmx>",
+    "<tmx><1/></tmx>",
+    "<tmx><a b='1'c='2'/></tmx>",
+    "<tmx><a b='<'/></tmx>",
+    "<tmx>]]></tmx>",
+    "<tmx><!-- a -- b --></tmx>",
+    "<tmx>&#xd800;</tmx>",
+    "<tmx>&#4294967361;</tmx>",
+    "<tmx>&#X41;</tmx>",
+    "<tmx>&amp</tmx>",
+    "<tmx>\u{fffe}</tmx>",
+    "<![CDATA[a]]><tmx/>",
   ] {
     expect children(text) fails Problem { .. }
   }
@@ -73,4 +87,22 @@ test "a DOCTYPE is allowed, and the entities that it declares aren't" {
   expect children("{doctype}<tmx>{each("&e;", "&f;", "<a b='&e;'/>")}</tmx>") fails Problem { .. }
 
   expect children(`<!DOCTYPE tmx [<!ENTITY % e SYSTEM "secret"> %e;]><tmx/>`) fails Problem { .. }
+}
+
+test "a namespace lasts as long as the element that gives it" {
+  expect children(`<tmx xmlns="t"><a xmlns="m"/><b/><c><d xmlns="m"></d></c><e xmlns=""/></tmx>`)
+    == ["", "b", "c", "e"]
+}
+
+test "attributes and text are decoded" {
+  var document = open(`<tmx a = '"&apos;&#x3c;>' b="'">&quot;&gt;<c>&#66560;</c>]]</tmx >`, "tmx")
+  expect document.attribute("a") == `"'<>` and document.attribute("b") == "'"
+  expect document.content() == `">𐐀]]`
+}
+
+test "a damaged file is read or refused, and never panics" (edits: List<(u8, u8)>) {
+  start = `<?xml version="1.0"?><!DOCTYPE tmx SYSTEM "a" [<!ATTLIST a b CDATA "c">]>`
+  var file = concat([start, `<tmx xmlns:p="u"><p:a b='&#x41;'/>&lt;<![CDATA[]]><!----></tmx>`])
+  for (at, from) in edits.first_items(3) { file[Int(at) % file.size] = file[Int(from) % file.size] }
+  _ = children(file) catch _ { return }
 }

@@ -1,91 +1,105 @@
-// Checks what the XML reader passes over before the root: where the XML declaration is, and what
-// the DOCTYPE holds. Nothing in a DOCTYPE is acted on.
+// Checks and skips what comes before an XML file's root. Nothing in it is acted on.
 import scan { Scanner }
-import xml
+import ./xml_syntax as syntax
 
-const spaces = ascii_set(" \t\r\n")
-const declaration_kinds: List<Text> = ["ELEMENT", "ATTLIST", "ENTITY", "NOTATION"]
-
-// `markup` is one of the things that come before the document's root.
-pub fn is_allowed(markup: Str, document: Str) -> Bool {
-  if markup.words().first() is some("<?xml") {
-    return document.trim_prefix("\u{feff}").starts_with(markup)
+pub fn skip(edit input: Scanner) {
+  _ = input.eat("\u{feff}")
+  if input.rest.strip_prefix("<?xml") is some(rest)
+      and rest.get(0) is some(' ' | '\t' | '\r' | '\n') {
+    skip_xml_declaration(edit input)
   }
 
-  doctype = markup.strip_prefix("<!DOCTYPE") else return true
-  var input = scan.new(doctype)
-  xml.is_valid_text(doctype)
-    and eat_space(edit input)
-    and eat_name(edit input)
-    and eat_external_id(edit input)
-    and (not input.eat_token("[") or eat_subset(edit input))
-    and input.eat_token(">")
+  syntax.skip_spaces_and_remarks(edit input)
+  if input.eat("<!DOCTYPE") { skip_doctype(edit input) }
+  syntax.skip_spaces_and_remarks(edit input)
 }
 
-fn eat_space(edit input: Scanner) -> Bool { not input.eat_while(spaces).is_empty() }
+const digits = ascii_set("0123456789")
 
-fn eat_name(edit input: Scanner) -> Bool {
-  if input.peek() is some('0'..='9' | '.' | '-') { return false }
-  not input.eat_chars_while(is_name_char).is_empty()
+const encoding_chars =
+  ascii_set_where(c => c is 'a'..='z' | 'A'..='Z' | '0'..='9' | '.' | '_' | '-')
+
+fn skip_xml_declaration(edit input: Scanner) {
+  syntax.read_mark(edit input, "<?xml")
+  version = read_setting(edit input, "version") else fail input.error("expected version")
+  encoding = read_setting(edit input, "encoding") else "UTF-8"
+  standalone = read_setting(edit input, "standalone") else "no"
+  is_valid = version.strip_prefix("1.") is some(minor)
+    and is_made_of(minor, digits)
+    and is_made_of(encoding, encoding_chars)
+    and encoding[0].is_letter()
+    and standalone is "yes" | "no"
+  if not is_valid { fail input.error("the XML declaration has a wrong value") }
+  input.expect_token("?>")
 }
 
-fn is_name_char(c: Char) -> Bool {
-  c is 'a'..='z' | 'A'..='Z' | '0'..='9' | '.' | '-' | '_' | ':' or Int(c) > 127
+fn is_made_of(text: [u8], set: AsciiSet) -> Bool {
+  not text.is_empty() and text.all(b => set.has(b))
 }
 
-fn eat_literal(edit input: Scanner) -> Bool {
-  quote = if input.peek() is some('"') { `"` } else { "'" }
-  if not input.eat(quote) { return false }
-  _ = input.eat_until_text(quote)
-  input.eat(quote)
+fn read_setting(edit input: Scanner, name: Str) -> Text? {
+  if not eat_spaced(edit input, name) { return none }
+  input.expect_token("=")
+  input.skip_while(syntax.spaces)
+  syntax.read_literal(edit input)
 }
 
-fn eat_external_id(edit input: Scanner) -> Bool {
-  literals = if input.eat_token("PUBLIC") { 2 } else if input.eat_token("SYSTEM") { 1 } else { 0 }
+// Moves past the word and the space that has to come before it, if it's next.
+fn eat_spaced(edit input: Scanner, word: Str) -> Bool {
+  if not input.rest.trim_start().starts_with(word) { return false }
+  syntax.read_space(edit input)
+  input.eat(word)
+}
+
+fn skip_doctype(edit input: Scanner) {
+  syntax.read_space(edit input)
+  _ = syntax.read_name(edit input)
+  literals = if eat_spaced(edit input, "PUBLIC") {
+    2
+  } else if eat_spaced(edit input, "SYSTEM") {
+    1
+  } else {
+    0
+  }
+
   for _ in 0..literals {
-    if not (eat_space(edit input) and eat_literal(edit input)) { return false }
+    syntax.read_space(edit input)
+    _ = syntax.read_literal(edit input)
   }
 
-  true
-}
-
-// Reads up to the `]`. A parameter entity, such as %name;, isn't among the things that it takes.
-fn eat_subset(edit input: Scanner) -> Bool {
-  while not input.eat_token("]") {
-    has_ended = if input.eat("<!--") {
-      _ = input.eat_until_text("--")
-      input.eat("-->")
-    } else if input.eat("<?") {
-      _ = input.eat_until_text("?>")
-      input.eat("?>")
-    } else {
-      input.eat("<!") and eat_declaration(edit input)
+  if input.eat_token("[") {
+    loop {
+      syntax.skip_spaces_and_remarks(edit input)
+      if input.eat("]") { break }
+      if input.peek() is some('%') { fail input.error("the DOCTYPE uses an entity") }
+      skip_declaration(edit input)
     }
-
-    if not has_ended { return false }
   }
 
-  true
+  input.expect_token(">")
 }
 
 // Takes a declaration's names, literals and marks in any order.
-fn eat_declaration(edit input: Scanner) -> Bool {
-  kind = input.eat_chars_while(is_name_char)
-  if not (declaration_kinds.has(kind) and eat_space(edit input)) { return false }
-  if kind == "ENTITY" and input.eat("%") and not eat_space(edit input) { return false }
+fn skip_declaration(edit input: Scanner) {
+  syntax.read_mark(edit input, "<!")
+  kind = syntax.read_name(edit input)
+  if kind is not "ELEMENT" | "ATTLIST" | "ENTITY" | "NOTATION" {
+    fail input.error("expected a declaration")
+  }
+
+  syntax.read_space(edit input)
+  if kind == "ENTITY" and input.eat("%") { syntax.read_space(edit input) }
   loop {
-    _ = input.eat_chars_while(c => is_name_char(c) or c.is_space() or is_mark(c))
-    if input.eat(">") { return true }
-    start = input.offset()
-    if not eat_literal(edit input) { return false }
-    if kind == "ATTLIST" and not is_attribute_value(input.text_since(start)) { return false }
+    _ = input.eat_chars_while(c => syntax.is_name_char(c) or c.is_space() or is_mark(c))
+    if input.eat(">") { return }
+
+    // An attribute's default may use no entity that the attribute itself couldn't.
+    _ = if kind == "ATTLIST" {
+      syntax.read_value(edit input)
+    } else {
+      syntax.read_literal(edit input)
+    }
   }
 }
 
 fn is_mark(c: Char) -> Bool { c is '(' | ')' | '|' | ',' | '?' | '*' | '+' | '#' }
-
-// An attribute's default may use no entity that the attribute itself couldn't.
-fn is_attribute_value(literal: Str) -> Bool {
-  _ = xml.read_all("<a b={literal}/>", xml.Limits {}) catch _ { return false }
-  true
-}

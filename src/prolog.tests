@@ -1,3 +1,11 @@
+import ./documents
+
+fn is_allowed(start: Str) -> Bool {
+  text = "{start}<tmx/>"
+  _ = documents.open(text, "tmx") catch _ { return false }
+  true
+}
+
 test "a DOCTYPE may name and declare anything" {
   for rest in [
     "tmx",
@@ -6,7 +14,7 @@ test "a DOCTYPE may name and declare anything" {
     `tmx [ <!-- it's ] --> <?tool a>b?> <!ELEMENT é (#PCDATA|a)*> <!NOTATION n SYSTEM "n"> ] `,
     `tmx [<!ENTITY e "]>'&f;"><!ENTITY % p SYSTEM '%20'><!ATTLIST a b (c|d) #FIXED "&amp;">]`,
   ] {
-    expect is_allowed("<!DOCTYPE {rest}>", "")
+    expect is_allowed("<!DOCTYPE {rest}>")
   }
 }
 
@@ -28,6 +36,24 @@ test "a DOCTYPE may not be garbled, or use an entity" {
     "tmx [<!ENTITY % p 'ANY'><!ELEMENT a %p;>]",
     "tmx [<!ENTITY e 'no'><!ATTLIST a translate CDATA '&e;'>]",
   ] {
-    expect not is_allowed("<!DOCTYPE {rest}>", "")
+    expect not is_allowed("<!DOCTYPE {rest}>")
+  }
+}
+
+test "the XML declaration comes first, with its settings in order" {
+  expect is_allowed("<?xml\nversion = '1.1' encoding='utf-8' standalone='yes' ?> <!--a--><?b?>")
+  expect is_allowed("<?xml-stylesheet href='a'?>")
+  for start in [
+    "<?xml?>",
+    "<?XML version='1.0'?>",
+    "<?xml version='one'?>",
+    "<?xml encoding='utf-8'?>",
+    "<?xml version='1.0'encoding='utf-8'?>",
+    "<?xml version='1.0' encoding=''?>",
+    "<?xml version='1.0' standalone='maybe'?>",
+    "<?xml version='1.0' standalone='no' encoding='utf-8'?>",
+    "<!--a--><?xml version='1.0'?>",
+  ] {
+    expect not is_allowed(start)
   }
 }

@@ -1,10 +1,9 @@
 # Notes
 
 ## Open questions
-- Which language does a job have if its `file`s declare `en` and `en-US`? The program takes the most
-  specific, so that no discount comes from a language that one of the files doesn't match.
-- Does a code hold a layout tag that's only inside a formatting tag, as in `<img alt="a<br>b">`? The
-  program says no, since rule 3 would break otherwise, and a plain file's words aren't parted there.
+- Does `--split` cut `<b>Stop.</b> Then` and `Stop.<br/>Then`? The ticket's "followed at once" says no,
+  but a tag would then change the new count's bands, against rules 3 and 7. So the program looks for
+  cuts in the line as the new count reads it. It cuts both, and never cuts inside a tag.
 
 ## Rules that must always hold
 1. Every billable word falls into exactly one rate band, and a sign on its own is never billed.
@@ -20,11 +19,12 @@
    entries. So a locked segment isn't billed, and neither it nor an unusable entry earns a discount.
 9. No target, note or suggested match is ever billed.
 10. Nothing that a DOCTYPE names is read.
+11. With `--split`, both counts get the same sentences, and the new count bills the same number of
+    words as without it. Only their bands may change.
 
 ## Other rules
 - A plain file with a zero byte is refused as not UTF-8, since it's likely to be UTF-16.
-- A line ends with LF, CR LF or CR, and isn't split further, even if it has several full stops.
-  Blank lines are skipped.
+- A line ends with LF, CR LF or CR, and only `--split` cuts it further. Blank lines are skipped.
 - Words are parted by white space or an em dash, and have a letter or a number. `re-use` is one word.
 - Words are compared without regard to case, to how an accent is encoded, or to the punctuation
   around them, other than `-`, `#` and `%`. So `Stop!` repeats `stop.` The new count also keeps the
@@ -52,6 +52,15 @@
 - A line with no billable words, such as a lone tag, matches nothing in the new count.
 - The rate has at most six decimal places. Only the total price is rounded, with half a cent going up.
 
+### Cutting into sentences
+- A line is cut after the first space, tab or layout tag that follows the `.`, `!` or `?`. Tags before
+  the cut stay with the earlier sentence, so `<p>One.</p><p>Two.</p>` is cut between its paragraphs,
+  and `<b>One. </b>Two.` before `</b>`. Only the old count and the report can tell.
+- Prose in angle brackets is cut as other text is, even where the old count would take it for a tag.
+- An uppercase letter is one in Unicode's category Lu. So `Ⅷ`, `Ⓐ` and the titlecase `ǅ` aren't.
+- An invisible character between the `.` and the uppercase letter prevents a cut.
+- A sign joins only a word of its own sentence.
+
 ### XLIFF and TMX
 - The byte-order mark decides the encoding, whatever the XML declaration says.
 - XML isn't well formed if it uses a prefix that it hasn't declared.
@@ -64,6 +73,9 @@
 - Only `translate="no"`, spelled just so, locks a segment. On a `segment`, a `mrk` or a `bin-unit`
   it does nothing, and nor does a default that a DOCTYPE gives.
 - Every two `file`s have to match, so `en`, `en-US` and `en-GB` are refused, even with `--from`.
+- A job whose `file`s declare `en` and `en-US` has the more specific language.
+- A layout tag that's only inside a formatting tag, as in `<img alt="a<br>b">`, doesn't make its code
+  a line break.
 - An empty language is the same as none. A `tuv` with no `xml:lang` goes by its `lang`, as in old
   TMX.
 - If any language will do as the target, so will a second `tuv` in the source language, or in none.

@@ -111,4 +111,4 @@ fn match_row(compared: Comparison, label: Str, count: Count) -> List<Text> {
 }
 
 // A table shows each control character as U+FFFD, which a tab doesn't deserve.
-fn shown(sentence: Sentence) -> Text { sentence.text.replace("\t", " ") }
+fn shown(sentence: Sentence) -> Text { unicode.trim(sentence.text).replace("\t", " ") }

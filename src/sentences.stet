@@ -11,6 +11,7 @@ pub table Unit | title: Str {
   entry        | "Entry"
 }
 
+// `text` is just as it was written, with its tags and any spaces at its ends.
 pub data Sentence { unit: Unit = :line, line: Int, text: Text, words: Words }
 
 // The words of each sentence that has any.
@@ -27,7 +28,7 @@ pub fn from_lines(written: [Text], unit: Unit) -> List<Sentence> {
   claim every sentence in result {
     written.get(sentence.line - 1) is some(line)
       and sentence.unit == unit
-      and sentence.text == unicode.trim(line)
+      and sentence.text == line
       and sentence.words == billable_words(line)
   }
 
@@ -47,7 +48,7 @@ pub fn from_lines(written: [Text], unit: Unit) -> List<Sentence> {
       continue
     }
 
-    sentences.push(Sentence { unit, line: index + 1, text: unicode.trim(line), words })
+    sentences.push(Sentence { unit, line: index + 1, text: line, words })
   }
 
   sentences

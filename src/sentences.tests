@@ -32,7 +32,7 @@ test "no invisible character changes a word, wherever it's put" {
 test "sentences keep their line numbers" {
   expect parse("\u{feff}One.\r\n \r\n Two <b>more</b> ") == [
     Sentence { line: 1, text: "One.", words: ["one"] },
-    Sentence { line: 3, text: "Two <b>more</b>", words: ["two", "more"] },
+    Sentence { line: 3, text: " Two <b>more</b> ", words: ["two", "more"] },
   ]
 }
 

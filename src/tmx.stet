@@ -68,7 +68,7 @@ pub fn Memory.usable(self, wanted: Languages) -> List<Sentence> {
       sentence.unit == :entry
         and @entries.get(sentence.line - 1) is some(entry)
         and translated(entry, language, wanted.target) is some(line)
-        and sentence.text == unicode.trim(line)
+        and sentence.text == line
         and sentence.words == sentences.billable_words(line)
     }
   }

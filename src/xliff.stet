@@ -105,7 +105,7 @@ pub fn Job.billed(self) -> List<Sentence> {
     sentence.unit == :segment
       and @segments.get(sentence.line - 1) is some(segment)
       and not segment.is_locked
-      and sentence.text == unicode.trim(segment.line)
+      and sentence.text == segment.line
       and sentence.words == sentences.billable_words(segment.line)
   }
 

@@ -86,13 +86,30 @@ pub fn strip(line: Str) -> Text {
   for at, byte in line.bytes {
     invariant scanned(line.bytes[..at]) == as_scan(kept, open)
 
-    read_byte(edit kept, edit open, byte)
+    _ = read_byte(edit kept, edit open, byte)
   }
 
   kept.into_text() else panic("a tag begins and ends with ASCII, so no character is cut")
 }
 
-fn read_byte(edit kept: List<u8>, edit open: List<Candidate>, byte: u8) {
+// For each byte that `strip` leaves, returns the offset in the line just after it. For the space of
+// a layout tag, that's the end of the tag.
+pub fn ends(line: Str) -> List<Size> {
+  var kept = List<u8>(), open = List<Candidate>(), found = List<Size>()
+  for at, byte in line.bytes {
+    if read_byte(edit kept, edit open, byte) {
+      found.truncate(kept.size - 1)
+      found.push(at + 1)
+    } else {
+      found.truncate(kept.size)
+    }
+  }
+
+  found
+}
+
+// Returns false if the byte ends a formatting tag, and so leaves nothing in its place.
+fn read_byte(edit kept: List<u8>, edit open: List<Candidate>, byte: u8) -> Bool {
   proved require as_scan(kept, open).is_valid()
   claim as_scan(kept, open) == as_scan(old kept, old open).after(byte)
 
@@ -106,10 +123,13 @@ fn read_byte(edit kept: List<u8>, edit open: List<Candidate>, byte: u8) {
     is_layout = is_layout_tag(kept[latest.start..])
     kept.truncate(latest.start)
     _ = open.pop()
-    if is_layout { keep_byte(edit kept, edit open, ' ') }
+    if not is_layout { return false }
+    keep_byte(edit kept, edit open, ' ')
   } else {
     keep_byte(edit kept, edit open, byte)
   }
+
+  true
 }
 
 // Reads a byte that neither begins a candidate nor ends a tag.

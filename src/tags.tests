@@ -124,3 +124,21 @@ test "a layout tag does just what a space would, even inside a tag or what begin
     }
   }
 }
+
+expect ends("") == []
+expect ends("<b>a</b> é<i>") == [4, 9, 10, 11]
+expect ends("a<br/><b><p>b") == [1, 6, 12, 13]
+expect ends("<y <b>z>") == [1, 2, 3, 7, 8]
+expect ends("a<y<br>b=1>c") == [1, 12]
+
+test "each byte that's kept is traced to its place in the line, wherever a tag is put" {
+  tag = each(Tag.all).text
+  for text in plain_texts {
+    for size in 0..=text.size {
+      before = text.first_bytes(size)
+      expected =
+        List.filled_by(text.size, at => at + 1 + if at < before.size { 0 } else { tag.size })
+      expect ends("{before}{tag}{text[before.size..]}{tag}") == expected
+    }
+  }
+}

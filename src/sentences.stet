@@ -12,7 +12,13 @@ pub table Unit | title: Str {
 }
 
 // `text` is just as it was written, with its tags and any spaces at its ends.
-pub data Sentence { unit: Unit = :line, line: Int, text: Text, words: Words }
+pub data Sentence {
+  unit: Unit = :line,
+  line: Int,
+  place: Int? = none,  // Its number within the line, from 1, if the line was cut.
+  text: Text,
+  words: Words,
+}
 
 // The words of each sentence that has any.
 pub spec fn wording(sentences: [Sentence]) -> [Words] {
@@ -61,7 +67,10 @@ fn lines(file: Str) -> List<Text> {
 
 fn is_blank(line: Str) -> Bool { unicode.trim(line).is_empty() }
 
-pub fn billable_words(line: Str) -> Words { split_words(unicode.trim(tags.strip(line))) }
+pub fn billable_words(line: Str) -> Words { plain_words(tags.strip(line)) }
+
+// For text whose tags have been stripped already.
+pub fn plain_words(plain: Str) -> Words { split_words(unicode.trim(plain)) }
 
 proof fn a_blank_line_has_no_words(line: Str) {
   require is_blank(line)

@@ -1,8 +1,9 @@
-// recount JOB --rate PRICE [--memory FILE] [--from LANG] [--to LANG]
+// recount JOB --rate PRICE [--memory FILE] [--from LANG] [--to LANG] [--split]
 import cli
 import io
 import system
 import ./comparison
+import ./cutting
 import ./documents
 import ./languages { Languages }
 import ./old_module { Rate }
@@ -13,13 +14,14 @@ import ./xliff
 
 // Prices a translation job by the old word count and the new one, and shows which sentences moved
 // to a different rate. The job may be XLIFF, and the memory TMX. Any other file is UTF-8 text with
-// one sentence on each line.
+// one sentence on each line, or with --split, several.
 data Options {
   job: cli.File,
   rate: Rate,         // the full price of one word, such as 0.12
   memory: cli.File?,  // the sentences that have been translated already
   source: Text?,      // the language to match in a TMX memory, such as en-US
   target: Text?,      // the language that its entries have to be translated into
+  split: Bool,        // cut each line, segment and entry into sentences
 }
 
 Options is cli.Cli {
@@ -32,6 +34,10 @@ fn Options.languages(self, declared: Languages) -> Languages {
     source: languages.named(@source) else declared.source,
     target: languages.named(@target) else declared.target,
   }
+}
+
+fn Options.sentences(self, take lines: List<Sentence>) -> List<Sentence> {
+  if @split { cutting.cut(lines) } else { lines }
 }
 
 type Format = plain | xliff | tmx
@@ -125,9 +131,12 @@ fn run(options: Options) {
       rate == options.rate
         and (any read_job(_) returned job {
           job_was_read(options.job, job)
-            and compared.job == job.billed
+            and compared.job == options.sentences(job.billed)
             and if options.memory is some(file) {
-              memory_was_read(file, options.languages(job.languages), compared.memory)
+              any read_memory(_, _) returned memory {
+                memory_was_read(file, options.languages(job.languages), memory)
+                  and compared.memory == options.sentences(memory)
+              }
             } else {
               compared.memory.is_empty()
             }
@@ -139,7 +148,9 @@ fn run(options: Options) {
   job = read_job(options.job)
   wanted = options.languages(job.languages)
   memory = if options.memory is some(file) { read_memory(file, wanted) } else { [] }
-  io.write_stdout(report.text(comparison.compare(memory, job.billed, options.rate)))
+  compared =
+    comparison.compare(options.sentences(memory), options.sentences(job.billed), options.rate)
+  io.write_stdout(report.text(compared))
 }
 
 fn main() -> u8 {

@@ -919,3 +919,252 @@ test "a memory that can't be used is named" with scenarios {
   files: List<(Str, [u8])> = [("job", "Stop."), ("old.tmx", memory)]
   expect_refusal(ran("job --memory old.tmx --rate 1", files), "old.tmx")
 }
+
+test "with --split, each sentence of a paragraph is matched by both counts" with scenarios {
+  job = """
+    Open the main valve. Turn off the pump before you leave! Is the filter clean?
+
+    """
+  memory = """
+    Open the main valve.
+    Before you leave turn off the pump.
+
+    """
+  expected = """
+    Match           Paid   Old    New  Change
+    100%             25%    11      4      -7
+    95-99%           40%     0      0       0
+    85-94%           60%     0      0       0
+    75-84%           80%     0      0       0
+    no match        100%     4     11      +7
+    Words                   15     15       0
+    Weighted words        6.75  12.00   +5.25
+    Price                 0.68   1.20   +0.52
+
+    Sentences that moved to a different rate: 1
+
+    Line 1.2: was 7 words paid at 25%, now 7 words paid at 100%
+      sentence                        Turn off the pump before you leave!
+      old match  100%  memory line 2  Before you leave turn off the pump.
+      new match  none
+
+    Sentences with the same rate and a different word count: 0
+
+    """
+  expect ran("job.txt --memory memory.txt --rate 0.10 --split", [
+    ("job.txt", job),
+    ("memory.txt", memory),
+  ]) == CommandResult { stdout: expected }
+}
+
+test "without --split, a paragraph is one sentence" with scenarios {
+  job = """
+    Open the main valve. Turn off the pump before you leave! Is the filter clean?
+
+    """
+  memory = """
+    Open the main valve.
+    Before you leave turn off the pump.
+
+    """
+  expected = """
+    Match           Paid    Old    New  Change
+    100%             25%      0      0       0
+    95-99%           40%      0      0       0
+    85-94%           60%      0      0       0
+    75-84%           80%      0      0       0
+    no match        100%     15     15       0
+    Words                    15     15       0
+    Weighted words        15.00  15.00    0.00
+    Price                  1.50   1.50    0.00
+
+    Sentences that moved to a different rate: 0
+
+    Sentences with the same rate and a different word count: 0
+
+    """
+  expect ran("job.txt --memory memory.txt --rate 0.10", [("job.txt", job), ("memory.txt", memory)])
+    == CommandResult { stdout: expected }
+}
+
+test "a sentence can repeat an earlier one of its own line" with scenarios {
+  job = """
+    Rinse the filter. Dry it well.  Rinse the filter.
+
+    Dry it well.
+    Is it dry?\tÖffnen Sie das Ventil! Öffnen Sie das Ventil.
+
+    """
+  expected = """
+    Match           Paid    Old    New  Change
+    100%             25%      0     10     +10
+    95-99%           40%      0      0       0
+    85-94%           60%      0      0       0
+    75-84%           80%      0      0       0
+    no match        100%     23     13     -10
+    Words                    23     23       0
+    Weighted words        23.00  15.50   -7.50
+    Price                  2.30   1.55   -0.75
+
+    Sentences that moved to a different rate: 3
+
+    Line 1.3: was 3 words paid at 100%, now 3 words paid at 25%
+      sentence                       Rinse the filter.
+      old match  none
+      new match  100%  job line 1.1  Rinse the filter.
+
+    Line 3: was 3 words paid at 100%, now 3 words paid at 25%
+      sentence                       Dry it well.
+      old match  none
+      new match  100%  job line 1.2  Dry it well.
+
+    Line 4.3: was 4 words paid at 100%, now 4 words paid at 25%
+      sentence                       Öffnen Sie das Ventil.
+      old match  none
+      new match  100%  job line 4.2  Öffnen Sie das Ventil!
+
+    Sentences with the same rate and a different word count: 0
+
+    """
+  expect ran("job.txt --split --rate 0.10", [("job.txt", job)])
+    == CommandResult { stdout: expected }
+}
+
+test "only a stop, spaces and an uppercase letter make a cut" with scenarios {
+  job = """
+    Use 3.5 bar, e.g. the mark on dial No. 5 of pump.Two
+    Use 3.5 bar, e.g. the mark on dial No. 5 of pump.Two
+    Ask Dr. Smith. Ask Dr. Jones.
+    Ask Dr.\u{a0}Brown today.
+    Ask Dr.\u{a0}Brown today.
+    Say "Stop." Then wait... Say "Stop." Then wait.
+
+    """
+  expected = """
+    Match           Paid    Old    New  Change
+    100%             25%      0     22     +22
+    95-99%           40%      0      0       0
+    85-94%           60%      0      0       0
+    75-84%           80%      0      0       0
+    no match        100%     46     24     -22
+    Words                    46     46       0
+    Weighted words        46.00  29.50  -16.50
+    Price                  4.60   2.95   -1.65
+
+    Sentences that moved to a different rate: 4
+
+    Line 2: was 12 words paid at 100%, now 12 words paid at 25%
+      sentence                     Use 3.5 bar, e.g. the mark on dial No. 5 of pump.Two
+      old match  none
+      new match  100%  job line 1  Use 3.5 bar, e.g. the mark on dial No. 5 of pump.Two
+
+    Line 3.3: was 2 words paid at 100%, now 2 words paid at 25%
+      sentence                       Ask Dr.
+      old match  none
+      new match  100%  job line 3.1  Ask Dr.
+
+    Line 5: was 4 words paid at 100%, now 4 words paid at 25%
+      sentence                     Ask Dr.\u{a0}Brown today.
+      old match  none
+      new match  100%  job line 4  Ask Dr.\u{a0}Brown today.
+
+    Line 6.2: was 4 words paid at 100%, now 4 words paid at 25%
+      sentence                       Say "Stop." Then wait.
+      old match  none
+      new match  100%  job line 6.1  Say "Stop." Then wait...
+
+    Sentences with the same rate and a different word count: 0
+
+    """
+  expect ran("job.txt --split --rate 0.10", [("job.txt", job)])
+    == CommandResult { stdout: expected }
+}
+
+test "the memory is cut too" with scenarios {
+  job = """
+    Close the lid. Press the <b>red</b> button twice. Wait for the green light to come on.
+
+    """
+  memory = """
+    Close the lid.
+    Press the red button twice. Wait for the amber light to come on.
+
+    """
+  expected = """
+    Match           Paid    Old   New  Change
+    100%             25%      3     8      +5
+    95-99%           40%      0     0       0
+    85-94%           60%      8     8       0
+    75-84%           80%      0     0       0
+    no match        100%      7     0      -7
+    Words                    18    16      -2
+    Weighted words        12.55  6.80   -5.75
+    Price                  1.26  0.68   -0.58
+
+    Sentences that moved to a different rate: 1
+
+    Line 1.2: was 7 words paid at 100%, now 5 words paid at 25%
+      sentence                          Press the <b>red</b> button twice.
+      old match  none
+      new match  100%  memory line 2.1  Press the red button twice.
+
+    Sentences with the same rate and a different word count: 0
+
+    """
+  expect ran("job.txt --memory memory.txt --split --rate 0.10", [
+    ("job.txt", job),
+    ("memory.txt", memory),
+  ]) == CommandResult { stdout: expected }
+}
+
+test "a segment is locked, and an entry usable, as a whole" with scenarios {
+  job = """
+    <xliff version="1.2"><file source-language="en" target-language="de"><body>
+    <trans-unit id="a" translate="no"><source>Drain the tank. Check the seal.</source></trans-unit>
+    <trans-unit id="b"><source>Check the seal.
+      Start the pump after the fan. Check the seal.</source><target>Eins. Zwei. Drei.</target></trans-unit>
+    </body></file></xliff>
+
+    """
+  memory = """
+    <tmx version="1.4"><header srclang="en"/><body>
+    <tu><tuv xml:lang="en"><seg>Check the seal. Drain the tank.</seg></tuv><tuv xml:lang="fr"><seg>Vérifiez le joint. Videz la cuve.</seg></tuv></tu>
+    <tu><tuv xml:lang="en"><seg>Stand back. Start the fan after the pump.</seg></tuv><tuv xml:lang="de"><seg>Zurücktreten und den Lüfter nach der Pumpe starten.</seg></tuv></tu>
+    </body></tmx>
+
+    """
+  expected = """
+    Match           Paid   Old   New  Change
+    100%             25%     6     3      -3
+    95-99%           40%     0     0       0
+    85-94%           60%     0     0       0
+    75-84%           80%     0     0       0
+    no match        100%     6     9      +3
+    Words                   12    12       0
+    Weighted words        7.50  9.75   +2.25
+    Price                 0.75  0.98   +0.23
+
+    Sentences that moved to a different rate: 2
+
+    Segment 2.2: was 6 words paid at 25%, now 6 words paid at 100%
+      sentence                           Start the pump after the fan.
+      old match  100%  memory entry 2.2  Start the fan after the pump.
+      new match  none
+
+    Segment 2.3: was 3 words paid at 100%, now 3 words paid at 25%
+      sentence                          Check the seal.
+      old match  none
+      new match  100%  job segment 2.1  Check the seal.
+
+    Sentences with the same rate and a different word count: 0
+
+    """
+  expect ran("job.xlf --memory memory.tmx --split --rate 0.10", [
+    ("job.xlf", job),
+    ("memory.tmx", memory),
+  ]) == CommandResult { stdout: expected }
+}
+
+test "--split takes no value" with scenarios {
+  expect_refusal(ran("job --rate 1 --split=yes", [("job", "Stop.")]), "--split")
+}

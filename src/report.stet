@@ -77,7 +77,7 @@ fn entry(compared: Comparison, at: Size) -> Text {
     match_row(compared, "  old match", before),
     match_row(compared, "  new match", after),
   ]
-  "\n{sentence.unit.title} {sentence.line}: "
+  "\n{sentence.unit.title} {number(sentence)}: "
     + "was {billing(compared, before)}, now {billing(compared, after)}\n"
     + unicode.format_table(rows, [:left, :right])
 }
@@ -95,7 +95,7 @@ fn match_row(compared: Comparison, label: Str, count: Count) -> List<Text> {
         label,
         "{found.score}%",
         "{if found.source < compared.memory.size { "memory" } else { "job" }} "
-          + "{origin.unit.name} {origin.line}",
+          + "{origin.unit.name} {number(origin)}",
         shown(origin),
       ]
   }
@@ -107,7 +107,11 @@ fn match_row(compared: Comparison, label: Str, count: Count) -> List<Text> {
     ("job", compared.job[matched.source - compared.memory.size])
   }
 
-  [label, "{matched.score}%", "{file} {source.unit.name} {source.line}", shown(source)]
+  [label, "{matched.score}%", "{file} {source.unit.name} {number(source)}", shown(source)]
+}
+
+fn number(sentence: Sentence) -> Text {
+  if sentence.place is some(place) { "{sentence.line}.{place}" } else { "{sentence.line}" }
 }
 
 // A table shows each control character as U+FFFD, which a tab doesn't deserve.

@@ -21,6 +21,8 @@ pub type Edits = List<Edit> where it.size <= 2
 pub type Tags = List<(u8, Tag)> where it.size <= 3
 pub data Draft { length: Length, edits: Edits, tags: Tags }
 pub type Drafts = List<Draft> where it.size <= 6
+pub type Paragraph = List<Draft> where it.size <= 3
+pub type Paragraphs = List<Paragraph> where it.size <= 3
 
 pub fn Draft.words(self) -> List<Text> {
   var words = List.filled_by(@length.words, n => "w{n}")

@@ -1,6 +1,6 @@
 // These run the real main, with the real Python module, on a simulated machine.
 import server/scenarios { CommandResult, run_command, write_file }
-import ./drafts { Drafts }
+import ./drafts { Drafts, Paragraphs }
 import ./plain_report
 import ./xml_drafts { Dialect, Encoding, Entries, Units }
 
@@ -57,6 +57,17 @@ test "the report says what a plain version's does" (memory: Drafts, job: Drafts,
     )
     expect ran.exit_code == 0 and ran.stderr == ""
     expect squeezed(ran.stdout) == plain_report.report(memory, job, rate_cents)
+  })
+}
+
+test "with --split, the report says what a plain version's does" (
+  memory: Paragraphs,
+  job: Paragraphs,
+) with scenarios {
+  with_files(plain_report.paragraphs_text(memory), plain_report.paragraphs_text(job), () => {
+    ran = run_command("job --memory memory --rate 0.13 --split")
+    expect ran.exit_code == 0 and ran.stderr == ""
+    expect squeezed(ran.stdout) == plain_report.split_report(memory, job, 13)
   })
 }
 
@@ -1167,4 +1178,18 @@ test "a segment is locked, and an entry usable, as a whole" with scenarios {
 
 test "--split takes no value" with scenarios {
   expect_refusal(ran("job --rate 1 --split=yes", [("job", "Stop.")]), "--split")
+}
+
+test "with --split, codes and tags beside a stop change nothing in the new count" with scenarios {
+  (source, line) = each(
+    ("Stop now. Stop now.", "Stop now. Stop now."),
+    ("<g>Stop now.</g>\n<g>Stop</g> now.", "<b>Stop now.</b> <a title='No. Go'>Stop</a> now."),
+    ("Stop now.<x ctype='lb'/>Stop now.", "<li>Stop now.</li><li>Stop now.</li>"),
+  )
+  xml = "<xliff><file><trans-unit><source>{source}</source></trans-unit></file></xliff>"
+  for name in ["job", "job.xlf"] {
+    printed = ran("{name} --rate 1 --split", [("job", line), ("job.xlf", xml)]).stdout
+    new_column = printed.lines()[1..9].map(row => row.words().list().reversed()[1])
+    expect new_column == ["2", "0", "0", "0", "2", "4", "2.50", "2.50"]
+  }
 }

@@ -1,6 +1,6 @@
 // A slow, plain version of the whole command, written from SPEC.md, NOTES.md and README.md. It
 // shares no code with the program or the old module. It doesn't line up its columns.
-import ./drafts { Draft }
+import ./drafts { Draft, Paragraph }
 
 // The band's lowest score, the percent that it pays, and its label.
 const rate_card: List<(Int, Int, Text)> = [
@@ -11,7 +11,7 @@ const rate_card: List<(Int, Int, Text)> = [
   (0, 100, "no match"),
 ]
 
-data Line { file: Text, number: Int, words: List<Text>, with_tags: List<Text> }
+data Line { file: Text, number: Text, text: Text, words: List<Text>, with_tags: List<Text> }
 data Bill { words: Int, paid: Int, matched: Text }
 
 fn with_tags(draft: Draft) -> List<Text> {
@@ -24,13 +24,50 @@ pub fn file_text(written: [Draft]) -> Text {
   written.map(draft => with_tags(draft).join(" ")).join("\n")
 }
 
+fn line_of(file: Str, number: Str, text: Str, draft: Draft) -> Line {
+  Line { file, number, text, words: draft.words(), with_tags: with_tags(draft) }
+}
+
 fn lines(file: Str, written: [Draft]) -> List<Line> {
   var found = List<Line>()
   for at, draft in written {
-    found.push(Line { file, number: at + 1, words: draft.words(), with_tags: with_tags(draft) })
+    found.push(line_of(file, "{at + 1}", with_tags(draft).join(" "), draft))
   }
 
   found.filter(line => not line.with_tags.is_empty())
+}
+
+// Its words are in capitals, and it may have tags before the first of them and on either side of
+// its stop.
+fn sentence_text(draft: Draft) -> Text {
+  items =
+    with_tags(draft).map(item => if item.starts_with("<") { item } else { item.upper_ascii() })
+  stop = [".", "!", "?"][draft.edits.size]
+  if draft.tags.size % 2 == 1 and items[items.size - 1].starts_with("<") {
+    items[..items.size - 1].join(" ") + stop + items[items.size - 1]
+  } else {
+    items.join(" ") + stop
+  }
+}
+
+fn with_words(paragraph: Paragraph) -> List<Draft> {
+  paragraph.filter(draft => draft.length is not :blank)
+}
+
+pub fn paragraphs_text(written: [Paragraph]) -> Text {
+  written.map(paragraph => with_words(paragraph).map(sentence_text).join("\t ")).join("\n")
+}
+
+fn sentences(file: Str, written: [Paragraph]) -> List<Line> {
+  var found = List<Line>()
+  for at, paragraph in written {
+    for place, draft in with_words(paragraph) {
+      number = if with_words(paragraph).size == 1 { "{at + 1}" } else { "{at + 1}.{place + 1}" }
+      found.push(line_of(file, number, sentence_text(draft), draft))
+    }
+  }
+
+  found
 }
 
 fn old_score(a: [Text], b: [Text]) -> Int {
@@ -61,7 +98,7 @@ fn bill(words: Int, sources: [Line], score: fn(Line) -> Int) -> Bill {
   for source in sources {
     if score(source) > best {
       best = score(source)
-      matched = "{best}% {source.file} line {source.number} {source.with_tags.join(" ")}"
+      matched = "{best}% {source.file} line {source.number} {source.text}"
     }
   }
 
@@ -101,14 +138,21 @@ fn summary(bills: [(Bill, Bill)], rate_cents: Int) -> Text {
 fn Bill.text(self) -> Text { "{@words.with_noun("word", "words")} paid at {@paid}%" }
 
 pub fn report(memory: [Draft], job: [Draft], rate_cents: Int) -> Text {
-  translated = lines("memory", memory)
+  report_on(lines("memory", memory), lines("job", job), rate_cents)
+}
+
+pub fn split_report(memory: [Paragraph], job: [Paragraph], rate_cents: Int) -> Text {
+  report_on(sentences("memory", memory), sentences("job", job), rate_cents)
+}
+
+fn report_on(translated: [Line], job: [Line], rate_cents: Int) -> Text {
   var seen = copy translated, bills = List<(Bill, Bill)>()
   var moved = List<Text>(), resized = List<Text>()
-  for line in lines("job", job) {
+  for line in job {
     was = bill(line.with_tags.size, translated, other => old_score(line.with_tags, other.with_tags))
     now = bill(line.words.size, seen, other => new_score(line.words, other.words))
     entry = "\nLine {line.number}: was {was.text()}, now {now.text()}\n"
-      + "sentence {line.with_tags.join(" ")}\nold match {was.matched}\nnew match {now.matched}\n"
+      + "sentence {line.text}\nold match {was.matched}\nnew match {now.matched}\n"
     if was.paid != now.paid {
       moved.push(entry)
     } else if was.words != now.words {

@@ -95,8 +95,20 @@ pub fn strip(line: Str) -> Text {
 // For each byte that `strip` leaves, returns the offset in the line just after it. For the space of
 // a layout tag, that's the end of the tag.
 pub fn ends(line: Str) -> List<Size> {
+  claim result.size == stripped(line.bytes).size
+
+  // The line up to there leaves just the text up to that byte, so no offset is inside a tag.
+  claim every at, end in result {
+    end <= line.size and stripped(line.bytes[..end]) == stripped(line.bytes)[..at + 1]
+  }
+
   var kept = List<u8>(), open = List<Candidate>(), found = List<Size>()
   for at, byte in line.bytes {
+    invariant scanned(line.bytes[..at]) == as_scan(kept, open) and found.size == kept.size
+    invariant every done, end in found {
+      end <= at and stripped(line.bytes[..end]) == kept[..done + 1]
+    }
+
     if read_byte(edit kept, edit open, byte) {
       found.truncate(kept.size - 1)
       found.push(at + 1)
@@ -112,6 +124,11 @@ pub fn ends(line: Str) -> List<Size> {
 fn read_byte(edit kept: List<u8>, edit open: List<Candidate>, byte: u8) -> Bool {
   proved require as_scan(kept, open).is_valid()
   claim as_scan(kept, open) == as_scan(old kept, old open).after(byte)
+  claim if result {
+    kept.size > 0 and kept[..kept.size - 1].is_prefix_of(old kept)
+  } else {
+    kept.is_prefix_of(old kept)
+  }
 
   if byte == '<' {
     is_quoted = open.last() is some(outer) and outer.place is :in_quotes(_)

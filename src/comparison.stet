@@ -1,6 +1,7 @@
 // A job's old and new counts, each priced by the old rate function.
 import ./bands { Band }
 import ./counts { BandTotal, Count }
+import ./cutting
 import ./likeness { Percent }
 import ./old_module { Price, Quoting, Rate }
 import ./sentences { Sentence, Unit }
@@ -62,7 +63,7 @@ pub fn Comparison.percent_paid(self, band: Band) -> Percent { @percents_paid[Int
 
 // Changing the formatting tags of a whole job and its memory changes no sentence's size or band in
 // the new count. So the rate function is given the same totals to price. The lines may come
-// from any kinds of file.
+// from any kinds of file, and may be cut into sentences.
 pub proof fn tags_change_no_total(
   a: Comparison,
   b: Comparison,
@@ -70,18 +71,19 @@ pub proof fn tags_change_no_total(
   jobs: (List<Text>, List<Text>),
   memory_units: (Unit, Unit),
   job_units: (Unit, Unit),
+  should_cut: Bool,
 ) {
-  require a.memory == sentences.from_lines(memories.0, memory_units.0)
-  require b.memory == sentences.from_lines(memories.1, memory_units.1)
-  require a.job == sentences.from_lines(jobs.0, job_units.0)
-  require b.job == sentences.from_lines(jobs.1, job_units.1)
+  require a.memory == cutting.cut_if(should_cut, sentences.from_lines(memories.0, memory_units.0))
+  require b.memory == cutting.cut_if(should_cut, sentences.from_lines(memories.1, memory_units.1))
+  require a.job == cutting.cut_if(should_cut, sentences.from_lines(jobs.0, job_units.0))
+  require b.job == cutting.cut_if(should_cut, sentences.from_lines(jobs.1, job_units.1))
   require sentences.differ_only_in_tags(memories.0, memories.1)
   require sentences.differ_only_in_tags(jobs.0, jobs.1)
   claim counts.billing(a.after.counts) == counts.billing(b.after.counts)
   claim a.after.totals == b.after.totals
 
-  sentences.tags_change_no_wording(memories.0, memories.1, memory_units)
-  sentences.tags_change_no_wording(jobs.0, jobs.1, job_units)
+  cutting.tags_change_no_wording(memories.0, memories.1, memory_units, should_cut)
+  cutting.tags_change_no_wording(jobs.0, jobs.1, job_units, should_cut)
   counts.wording_decides_billing(a.recount(), b.recount(), a.job.size, b.job.size)
   prove every at, total in a.after.totals { b.after.totals[at] == total } by {
     counts.billing_decides_total(a.after.counts, total.band)

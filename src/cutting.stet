@@ -2,15 +2,24 @@
 //
 // The cuts are found in what's left of a line without its tags. Otherwise a tag next to a full stop
 // would change the new count, and a cut inside a tag would make words of it.
+part cutting_wording
+
 import unicode
-import ./sentences { Sentence }
+import ./sentences { Sentence, Unit, Words }
 import ./tags
 
 const stops = ascii_set(".!?")
 const gaps = ascii_set(" \t")
 
-pub fn cut(lines: [Sentence]) -> List<Sentence> {
-  claim result == lines.flat_map(cut_line)
+pub fn cut_if(should_cut: Bool, take lines: List<Sentence>) -> List<Sentence> {
+  claim result == if should_cut { cut(old lines) } else { old lines }
+  claim result.sum(sentence => sentence.words.size) == (old lines).sum(line => line.words.size)
+
+  if should_cut { cut(lines) } else { lines }
+}
+
+fn cut(lines: [Sentence]) -> List<Sentence> {
+  claim result == lines.flat_map(cut_line) and every line in lines { cut_line(line) returns _ }
   claim result.sum(sentence => sentence.words.size) == lines.sum(line => line.words.size)
 
   lines.flat_map(cut_line)
@@ -32,6 +41,12 @@ fn cut_line(line: Sentence) -> List<Sentence> {
       == tags.stripped(line.text.bytes)[..end]
   }
 
+  // Their words come from the same cuts, in the text without its tags.
+  claim if result.size > 1 {
+    result.map(sentence => sentence.words)
+      == words_between(tags.strip(line.text), find_cuts(tags.strip(line.text)))
+  }
+
   // No text is lost or repeated, and no word is either.
   claim result.flat_map(sentence => sentence.text.bytes) == line.text.bytes
   claim result.sum(sentence => sentence.words.size) == line.words.size
@@ -42,7 +57,7 @@ fn cut_line(line: Sentence) -> List<Sentence> {
 
   ends = tags.ends(line.text)
   texts = pieces(line.text, cuts.map(at => ends[at - 1]))
-  wording = pieces(plain, cuts).map(piece => sentences.plain_words(piece))
+  wording = words_between(plain, cuts)
   if wording.sum(words => words.size) != line.words.size {
     panic("a cut comes after a space, so it parts no word")
   }
@@ -105,6 +120,10 @@ fn is_between_sentences(plain: Str, at: Size) -> Bool {
   if not stops.has(plain[at - 2]) or not gaps.has(plain[at - 1]) { return false }
   (next, _) = plain.bytes.decode_char(plain.bytes.skip(at, gaps)) else return false
   unicode.category(next) is :uppercase_letter
+}
+
+fn words_between(plain: Str, cuts: [Size]) -> List<Words> {
+  pieces(plain, cuts).map(piece => sentences.plain_words(piece))
 }
 
 fn pieces(text: Str, cuts: [Size]) -> List<Text> {

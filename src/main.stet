@@ -36,10 +36,6 @@ fn Options.languages(self, declared: Languages) -> Languages {
   }
 }
 
-fn Options.sentences(self, take lines: List<Sentence>) -> List<Sentence> {
-  if @split { cutting.cut(lines) } else { lines }
-}
-
 type Format = plain | xliff | tmx
 
 fn format_of(name: Str) -> Format {
@@ -131,11 +127,11 @@ fn run(options: Options) {
       rate == options.rate
         and (any read_job(_) returned job {
           job_was_read(options.job, job)
-            and compared.job == options.sentences(job.billed)
+            and compared.job == cutting.cut_if(options.split, job.billed)
             and if options.memory is some(file) {
               any read_memory(_, _) returned memory {
                 memory_was_read(file, options.languages(job.languages), memory)
-                  and compared.memory == options.sentences(memory)
+                  and compared.memory == cutting.cut_if(options.split, memory)
               }
             } else {
               compared.memory.is_empty()
@@ -148,8 +144,11 @@ fn run(options: Options) {
   job = read_job(options.job)
   wanted = options.languages(job.languages)
   memory = if options.memory is some(file) { read_memory(file, wanted) } else { [] }
-  compared =
-    comparison.compare(options.sentences(memory), options.sentences(job.billed), options.rate)
+  compared = comparison.compare(
+    cutting.cut_if(options.split, memory),
+    cutting.cut_if(options.split, job.billed),
+    options.rate,
+  )
   io.write_stdout(report.text(compared))
 }
 

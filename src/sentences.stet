@@ -25,6 +25,13 @@ pub spec fn wording(sentences: [Sentence]) -> [Words] {
   sentences.map(sentence => sentence.words).filter(words => words.size > 0)
 }
 
+// The text of each of those, without its tags.
+pub spec fn plain_texts(sentences: [Sentence]) -> [List<u8>] {
+  sentences
+    .filter(sentence => sentence.words.size > 0)
+    .map(sentence => tags.stripped(sentence.text.bytes))
+}
+
 pub fn parse(file: Str) -> List<Sentence> { from_lines(lines(file), :line) }
 
 // Each line that isn't blank is a sentence.
@@ -40,6 +47,8 @@ pub fn from_lines(written: [Text], unit: Unit) -> List<Sentence> {
 
   // No word is lost with the lines that are skipped.
   claim wording(result) == written.map(billable_words).filter(words => words.size > 0)
+  claim plain_texts(result)
+    == written.filter(line => billable_words(line).size > 0).map(line => tags.stripped(line.bytes))
   claim every line in written { billable_words(line) returns _ }
 
   var sentences = List<Sentence>()
@@ -47,6 +56,10 @@ pub fn from_lines(written: [Text], unit: Unit) -> List<Sentence> {
     invariant every done in 0..index { billable_words(written[done]) returns _ }
     invariant wording(sentences)
       == written[..index].map(billable_words).filter(words => words.size > 0)
+    invariant plain_texts(sentences)
+      == written[..index]
+        .filter(done => billable_words(done).size > 0)
+        .map(done => tags.stripped(done.bytes))
 
     words = billable_words(line)
     if is_blank(line) {
@@ -127,11 +140,35 @@ pub spec fn differ_only_in_tags(a: [Text], b: [Text]) -> Bool {
 pub proof fn tags_change_no_wording(a: [Text], b: [Text], units: (Unit, Unit)) {
   require differ_only_in_tags(a, b)
   claim if from_lines(a, units.0) returns from_a {
-    if from_lines(b, units.1) returns from_b { wording(from_a) == wording(from_b) }
+    if from_lines(b, units.1) returns from_b {
+      wording(from_a) == wording(from_b) and plain_texts(from_a) == plain_texts(from_b)
+    }
   }
 
   prove if from_lines(a, units.0) returns _ and from_lines(b, units.1) returns _ {
     a.map(billable_words) == b.map(billable_words)
+  }
+
+  if from_lines(a, units.0) returns _ and from_lines(b, units.1) returns _ {
+    the_same_lines_have_words(a, b, a.size)
+  }
+}
+
+proof fn the_same_lines_have_words(a: [Text], b: [Text], size: Int) {
+  require differ_only_in_tags(a, b), 0 <= size <= a.size
+  require every line in a { billable_words(line) returns _ }
+  require every line in b { billable_words(line) returns _ }
+  claim a[..size]
+      .filter(line => billable_words(line).size > 0)
+      .map(line => tags.stripped(line.bytes))
+    == b[..size]
+      .filter(line => billable_words(line).size > 0)
+      .map(line => tags.stripped(line.bytes))
+  decreases size
+
+  if size > 0 {
+    the_same_lines_have_words(a, b, size - 1)
+    prove billable_words(a[size - 1]) == billable_words(b[size - 1])
   }
 }
 

@@ -74,13 +74,6 @@ fn cut_line(line: Sentence) -> List<Sentence> {
   prove every done in 0..=found.size {
     found[..done].flat_map(sentence => sentence.text.bytes)
       == texts[..done].flat_map(piece => piece.bytes)
-  } by {
-    flat_map_same(
-      found[..done],
-      sentence => sentence.text.bytes,
-      texts[..done],
-      piece => piece.bytes,
-    )
   }
 
   found

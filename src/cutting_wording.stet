@@ -35,7 +35,6 @@ proof fn are_cut_alike(a: [Sentence], b: [Sentence]) {
     are_cut_alike(a, b[..b.size - 1])
   } else if a.size > 0 and b.size > 0 {
     are_cut_alike(a[..a.size - 1], b[..b.size - 1])
-    is_cut_alike(a[a.size - 1], b[b.size - 1])
   }
 }
 
@@ -52,10 +51,4 @@ proof fn splits_off_the_last(lines: [Sentence]) {
   claim sentences.wording(lines.flat_map(cut_line))
     == sentences.wording(rest.flat_map(cut_line))
       + if last.words.size > 0 { sentences.wording(cut_line(last)) } else { [] }
-}
-
-proof fn is_cut_alike(a: Sentence, b: Sentence) {
-  require cut_line(a) returns _, cut_line(b) returns _
-  require a.words == b.words, tags.stripped(a.text.bytes) == tags.stripped(b.text.bytes)
-  claim sentences.wording(cut_line(a)) == sentences.wording(cut_line(b))
 }

@@ -13,7 +13,8 @@ The old module's rate function prices both.
 Python 3.11 or later and a C compiler.
 
 The job and the optional memory are UTF-8 text, with one source sentence on each line, or else XLIFF
-and TMX, as described below. `--rate` is the full price of one word.
+and TMX, as described below. `--rate` is the full price of one word. If a line may hold several
+sentences, add `--split`.
 
 ```
 $ tmp/main example/job.txt --memory example/memory.txt --rate 0.12
@@ -51,8 +52,23 @@ It exits with 2 for a wrong option, a plain file that isn't UTF-8, XLIFF or TMX 
 failed read or write, and with 1 if the price is too large to hold or the old module's count is
 refused.
 
-A job of 10,000 sentences against 100,000 takes 10 to 20 seconds, in any format. A long job whose
-lines are all made from the same few words is slower: 50,000 such lines take about 25 seconds.
+A job of 10,000 sentences against 100,000 takes 10 to 25 seconds, in any format, and with or without
+`--split`. A long job whose lines are all made from the same few words is slower: 50,000 such lines
+take about 25 seconds.
+
+## Cutting paragraphs into sentences
+With `--split`, every line, segment and entry, in the job and in the memory, is cut into sentences.
+Both counts get the same sentences, and treat each as they would a line. So in the new count, one can
+match an earlier one of its own line. The new count bills as many words as it does without
+`--split`, and only their bands may change.
+
+- **Where.** A cut comes after a `.`, `!` or `?` that is followed at once by spaces or tabs, and then
+  by an uppercase letter of any alphabet.
+- **Tags** are read as the new count reads them. So `<b>Stop.</b> Then` and `Stop.<br/>Then` are cut,
+  and `<a title="Stop. Then">` isn't.
+- **XLIFF and TMX.** A segment is still locked, and an entry usable, as a whole.
+- **The report** numbers the sentences of a line that was cut from 1, as in `Line 3.2`,
+  `job segment 3.1` and `memory entry 7.2`. A line that wasn't cut has just its number.
 
 ## XLIFF and TMX
 A job whose name ends in `.xlf`, `.xliff`, `.sdlxliff` or `.mqxliff` is XLIFF 1.2 or 2, and a memory
@@ -99,6 +115,9 @@ either goes with a plain file.
 ## Limits
 - The bands and their shares of the rate are the old module's. A repeat within the job is paid as a
   100% match.
+- `--split` doesn't cut `3.5`, `e.g. the`, `No. 5` or `"Stop." Then`, nor before a sentence that
+  begins with a quote, a digit or a letter of an alphabet with no capitals. It knows no
+  abbreviations, so it cuts `Dr. Smith`, unless that space is a no-break space.
 - `<color=red>`, `<c.red>`, `<1 />`, `<!-- note -->`, `{1}` and `[b]` are text, so adding one can
   change the count.
 - A loose quote may end a value that was left open before it, so `<y a='1 <a href=it's>` is one
@@ -114,11 +133,17 @@ either goes with a plain file.
 
 ## How sure it is
 **Proved,** for every run that succeeds:
-- **Words.** Each line that isn't blank is one sentence, and a blank line has no words. In the new
-  count, each sentence's words go to exactly one band, and the bands add up to all the job's words.
-  The old count's bands add up to the words that the old module reported. A line has one word for
-  each of its pieces that has a letter or a number, so a sign on its own is never billed. Splitting
-  a file into lines and a line into pieces, and what counts as a letter or a number, are only tested.
+- **Words.** Each line that isn't blank is one sentence, unless `--split` cuts it, and a blank line
+  has no words. In the new count, each sentence's words go to exactly one band, and the bands add up
+  to all the job's words. The old count's bands add up to the words that the old module reported. A
+  line has one word for each of its pieces that has a letter or a number, so a sign on its own is
+  never billed. Splitting a file into lines and a line into pieces, and what counts as a letter or a
+  number, are only tested.
+- **Cuts.** With `--split`, a line is cut at each place where its text without tags meets the rule
+  above, and nowhere else. Its sentences hold all of its text once, in order, and are numbered from 1
+  under its number. A line with no cut is left as it was, as every line is without `--split`. Which
+  letters are uppercase is only tested, and so is that a sentence has the words that it would have
+  on a line of its own.
 - **Repeats.** In the new count, a discount comes only from the memory or an earlier sentence of the
   job. A sentence with words is paid as a repeat if, and only if, an earlier one has just the same
   words in the same order.
@@ -139,10 +164,11 @@ either goes with a plain file.
   hasn't ended, as in `<a title="Dear <your name>`. Finding such a value is only tested.
 - **Tags in a job.** If the lines of two jobs and their memories are the same once their formatting
   tags are gone and their layout tags are spaces, each sentence with words has the same size and
-  band in the new count, and the rate function is given the same totals. That it then returns the
-  same price is only tested. So is a tag in front of a file's byte-order mark.
-- **Segments.** Of the segments that were found, each that's unlocked and isn't blank is one
-  sentence, under its own number, and no other is billed or matched. Finding the segments and their
+  band in the new count, and the rate function is given the same totals. That holds with `--split`
+  too. That it then returns the same price is only tested. So is a tag in front of a file's
+  byte-order mark.
+- **Segments.** Of the segments that were found, each that's unlocked and isn't blank is billed
+  once, under its own number, and no other is billed or matched. Finding the segments and their
   locks is only tested, and so is leaving out targets, notes and suggested matches.
 - **Entries.** Of the entries that were found, just those with a word in another `tuv` in the target
   language are matched, each by its first `tuv` in the source language and under its own number.
@@ -155,17 +181,19 @@ either goes with a plain file.
   was given. What that function works out is only tested.
 - **The report.** The command prints the report for the files that were named. It has an entry for
   every sentence whose band changed, and a sentence is picked as moved only if its band changed. The
-  row for a match has that match's score, file, number and text. The rest of an entry, the heading
-  that it's under and the table of totals are only tested.
+  row for a match has that match's score, file, number and text. How a number is written, the rest
+  of an entry, the heading that it's under and the table of totals are only tested.
 
 **Checked on every run:** the old module gives one count for each sentence, each of its matches is
-in the memory, and it puts each match's score in the band that the new count would.
+in the memory, and it puts each match's score in the band that the new count would. With `--split`,
+the sentences of each line have as many words in the new count as the whole line has.
 
 **Only tested,** besides what's named above:
 - All of the Python, the options, the exit codes, the speed, and that a valid job succeeds.
 - That case, punctuation and invisible characters are ignored when words are compared, and that
   decimal points, en dashes and signs are compared as above.
-- That the whole report says what a slow, plain version's does, on generated jobs.
+- That the whole report says what a slow, plain version's does, on generated jobs, with and
+  without `--split`.
 - Reading XML, telling a file's format by its name, and that generated XLIFF and TMX get the same
   report as plain files do.
 - That both counts take the same spellings as tags, apart from prose. They also differ on a quote

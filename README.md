@@ -181,8 +181,8 @@ either goes with a plain file.
   was given. What that function works out is only tested.
 - **The report.** The command prints the report for the files that were named. It has an entry for
   every sentence whose band changed, and a sentence is picked as moved only if its band changed. The
-  row for a match has that match's score, file, number and text. How a number is written, the rest
-  of an entry, the heading that it's under and the table of totals are only tested.
+  row for a match has that match's score, file, number and text. The rest of an entry, the heading
+  that it's under and the table of totals are only tested.
 
 **Checked on every run:** the old module gives one count for each sentence, each of its matches is
 in the memory, and it puts each match's score in the band that the new count would. With `--split`,

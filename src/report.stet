@@ -95,7 +95,8 @@ fn match_row(compared: Comparison, label: Str, count: Count) -> List<Text> {
         label,
         "{found.score}%",
         "{if found.source < compared.memory.size { "memory" } else { "job" }} "
-          + "{origin.unit.name} {number(origin)}",
+          + "{origin.unit.name} {origin.line}"
+          + if origin.place is some(place) { ".{place}" } else { "" },
         shown(origin),
       ]
   }

@@ -90,7 +90,16 @@ pub fn Memory.usable(self, wanted: Languages) -> List<Sentence> {
     fail Problem { message: "it has no entry in {source}, so give its source language with --from" }
   }
 
-  sentences.from_lines(@entries.map(entry => usable_line(entry, source, wanted.target)), :entry)
+  lines = @entries.map(entry => usable_line(entry, source, wanted.target))
+
+  // Without this step, only the longer search proves that no usable entry is left out.
+  prove every at, line in lines {
+    unicode.trim(line).is_empty()
+      == not (translated(@entries[at], source, wanted.target) is some(found)
+        and not unicode.trim(found).is_empty())
+  }
+
+  sentences.from_lines(lines, :entry)
 }
 
 // The entry's first line in the source language, if another has a word in the target language.

@@ -132,57 +132,56 @@ either goes with a plain file.
   supported.
 
 ## How sure it is
-**Proved,** for every run that succeeds:
+**Proved,** for every run that succeeds. These rules are about the new count, unless they name the
+old one. They take a line's words as the program reads them. That reading is only tested: where
+lines and words end, what counts as a letter or a number, and which spellings are the same word.
 - **Words.** Each line that isn't blank is one sentence, unless `--split` cuts it, and a blank line
-  has no words. In the new count, each sentence's words go to exactly one band, and the bands add up
-  to all the job's words. The old count's bands add up to the words that the old module reported. A
-  line has one word for each of its pieces that has a letter or a number, so a sign on its own is
-  never billed. Splitting a file into lines and a line into pieces, and what counts as a letter or a
-  number, are only tested.
+  has no words. Each sentence's words go to exactly one band, and the bands add up to all the job's
+  words. Only what has a letter or a number is a word, so a sign on its own is never billed. The old
+  count's bands add up to the words that the old module reported.
 - **Cuts.** With `--split`, a line is cut at each place where its text without tags meets the rule
-  above, and nowhere else. Its sentences hold all of its text once, in order, and are numbered from 1
-  under its number. A line with no cut is left as it was, as every line is without `--split`. Which
-  letters are uppercase is only tested, and so is that a sentence has the words that it would have
-  on a line of its own.
-- **Repeats.** In the new count, a discount comes only from the memory or an earlier sentence of the
-  job. A sentence with words is paid as a repeat if, and only if, an earlier one has just the same
-  words in the same order.
-- **Matches.** The new count's match is the closest of those sentences by edit distance, and its
+  under "Cutting paragraphs into sentences", and nowhere else. Its sentences hold all of its text
+  once, in order, and are numbered from 1 under its number. A line with no cut is left as it was, as
+  every line is without `--split`. Which letters are uppercase is only tested, and so is that a
+  sentence has the words that it would have on a line of its own.
+- **Repeats.** A discount comes only from the memory or an earlier sentence of the job. A sentence
+  with words is in the 100% band if, and only if, one of those has the same words in the same order.
+- **Matches.** A sentence's match is the one of those with the best score by edit distance, and that
   score decides the band. No match of 75% or more is missed.
 - **Tags in a line.** Adding or removing a well-formed formatting tag changes none of a line's words,
   and a well-formed layout tag gives the same words as a space. That holds even in the middle of a
   word, of another tag, or of text that begins like one. Nothing before a line's first `<` or after
   its last `>` is taken for a tag.
-  - A layout tag is known by its whole name. That the program lists the names above is only tested.
-  - A well-formed tag has no second `<`, and no loose quote as in `<a href=it's>`.
-    src/tags_grammar.stet has the grammar.
+  - `<b>`, `</b>`, `<br />`, `<1>` and `<a href="u">` are well formed. A tag isn't if it runs over two
+    lines, has attributes but no `=`, as in `<td nowrap>`, has a second `<`, or has a loose quote, as
+    in `<a href=it's>`. src/tags_grammar.stet has the whole grammar.
   - Which other spellings are tags is only tested, such as that `a < b and c = d > e` keeps its
-    words. Those that are tags follow the same two rules, except that a loose quote can end a value
-    that was left open before it: `<y a='1 <a href=it's>` is one tag.
+    words. Those that are tags change no words either, apart from the loose quote under "Limits".
+  - A layout tag is known by its whole name. That the program has the right list of names is only
+    tested.
 - **Prose.** Text between `<` and `>` is kept if it has no `=` and no other angle bracket, and isn't
-  just a tag's name or number. That holds anywhere but after the opening quote of a value that
-  hasn't ended, as in `<a title="Dear <your name>`. Finding such a value is only tested.
-- **Tags in a job.** If the lines of two jobs and their memories are the same once their formatting
-  tags are gone and their layout tags are spaces, each sentence with words has the same size and
-  band in the new count, and the rate function is given the same totals. That holds with `--split`
-  too. That it then returns the same price is only tested. So is a tag in front of a file's
-  byte-order mark.
+  just a tag's name or number. The exception is text after a quoted value has begun and not ended,
+  as in `<a title="Dear <your name>`. Finding such a value is only tested.
+- **Tags in a job.** Changing only the formatting tags of a job and its memory, or writing spaces for
+  their layout tags, changes no billed sentence's band or number of words. So the rate function is
+  given the same totals, with `--split` too. That it then returns the same price is only tested. So
+  is a tag in front of a file's byte-order mark.
 - **Segments.** Of the segments that were found, each that's unlocked and isn't blank is billed
   once, under its own number, and no other is billed or matched. Finding the segments and their
   locks is only tested, and so is leaving out targets, notes and suggested matches.
-- **Entries.** Of the entries that were found, just those with a word in another `tuv` in the target
-  language are matched, each by its first `tuv` in the source language and under its own number.
-  Finding the entries, which languages match, and the order in which the options, the job and the
-  header give them are only tested.
+- **Entries.** Of the entries that were found, just those that have a translation, with at least one
+  word in the target language, can be matched. Each is matched by its first text in the source
+  language, under its own number. Finding the entries is only tested. So are choosing the two
+  languages, and telling whether a text is in one of them.
 - **Codes.** `<g>`, `</g>` and `<x/>` are well-formed formatting tags, and `<br/>` is a layout tag,
-  so the rules for tags hold for them. Making the line is only tested, so the whole rule that
-  changing codes never changes the count is too.
-- **Prices.** Each price is the old rate function's answer for that count's totals, at the rate that
-  was given. What that function works out is only tested.
-- **The report.** The command prints the report for the files that were named. It has an entry for
-  every sentence whose band changed, and a sentence is picked as moved only if its band changed. The
-  row for a match has that match's score, file, number and text. The rest of an entry, the heading
-  that it's under and the table of totals are only tested.
+  so the rules for tags hold for them. Turning a segment's codes into those tags is only tested. So
+  it's only tested that changing codes never changes the count.
+- **Prices.** Both prices are the old rate function's answers for each count's totals, at the rate
+  that was given. What that function works out is only tested.
+- **The report.** The command prints the report for the files that were named, and leaves out no
+  sentence whose band changed. A row that shows a match has that match's score, file and number.
+  The rest of what's printed is only tested: the table of totals and prices, each sentence's heading
+  and text, and that its old and new matches are the rows beside it.
 
 **Checked on every run:** the old module gives one count for each sentence, each of its matches is
 in the memory, and it puts each match's score in the band that the new count would. With `--split`,

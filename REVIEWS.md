@@ -86,3 +86,85 @@ Each of these was seen. None breaks a written rule, but each changes the price w
 11. `1. Ask Dr. Smith.` is three sentences. A later `1.` or `Ask Dr.` is then paid as a repeat.
 12. A direction mark before the capital prevents a cut, and so does U+2028 in place of the space. A
     repeated sentence there is paid in full.
+
+## 2027-01-08, a second review, of 7ae5368
+One more bug, in speed. No wrong count or price was found. The code is as it was for the review
+above, so that one's bug is still open too.
+
+### What was tried
+All with the built program, and mostly where the review above didn't look:
+- 7,500 damaged copies of an XLIFF job, against Python's XML parser. None caused a panic. In about
+  70, the two disagreed on whether to refuse the file, on fine points such as a DOCTYPE's public
+  name, the version number or a misplaced colon. The 1,600 that both accepted gave the same report
+  after Python had written them out again as UTF-16.
+- About 25 XLIFF jobs and TMX memories, with other tools' marks, escaped HTML, misplaced namespaces
+  and missing or related languages. About 45 plain jobs, with rare line ends, control characters,
+  right-to-left text and symbols.
+- Pipes, links, a file name that isn't UTF-8, a job as its own memory, a full or closed output, an
+  empty environment, and a stray quoting.py in the current folder.
+- Lines of 60 to 100,000 words, jobs of a million lines, and long runs of broken tags.
+
+### Bug: a few dozen long lines take minutes, though none resembles another
+**Input.** A book with a chapter on each line, as when a site or an editor exports each page as one
+line or segment. This makes 30 chapters of 10,000 words, with a few words very common, as in prose:
+
+```python
+import itertools, random
+r = random.Random(1)
+words = [f"w{rank}" for rank in range(1, 10_001)]
+weights = list(itertools.accumulate(1 / rank for rank in range(1, 10_001)))
+def sentence(): return " ".join(r.choices(words, cum_weights=weights, k=20)).capitalize() + "."
+def chapter(): return " ".join(sentence() for _ in range(500)) + "\n"
+open("book.txt", "w").writelines(chapter() for _ in range(30))
+```
+
+Run `tmp/main book.txt --rate 0.1`.
+
+**Right answer.** 300,000 words with no match, in seconds. README.md sets no limit on a line's
+length, and warns only of 50,000 lines made from the same few words. It gives 10 to 25 seconds for
+a job and memory that are several times as large, "with or without `--split`". With `--split`, this
+file gets the same totals in 3 s.
+
+**What it did.** It printed nothing for 4 minutes, and then gave those totals. Real prose did the
+same. The Perl rows below are the manuals of Perl's modules, 460,000 words in all, with each
+paragraph in `<p>` tags. No run had a memory, each had the machine to itself, and the old module
+alone took under 2 s for each.
+
+| Job | Lines | Words on each | Time | With `--split` |
+|-|-|-|-|-|
+| book.txt | 30 | 10,000 | 244 s | 3 s |
+| Perl | 231 | 2,000 | 4 s | |
+| Perl | 93 | 5,000 | 33 s | 3 s |
+| Perl | 46 | 10,000 | 283 s | |
+| The Apache licence, with 10 words varied | 200 | 1,581 | 96 s | |
+
+Only in the last row do the lines resemble each other. Try it too, after a fix.
+
+### For the owner to decide
+Each of these was seen, and none breaks a written rule. The numbers go on from the list above.
+
+**A quote that's too low, with no warning.**
+
+13. A job in which no segment is found is priced at 0.00, and exits with 0. That's so if XLIFF's
+    namespace is declared on `file` and not on the root, or if one `xliff` is wrapped in another.
+14. An entry can earn a 100% match with no translation that the translator could use. Its target
+    may be a copy of its source, or be in French when the job names no target language. With
+    `--split`, every sentence of an entry earns one, even if its target is a single word.
+15. In a plain file or escaped HTML, `Hello&nbsp;there&nbsp;friend` is 1 word, and a picture's `alt`
+    text is unpaid. `<g ctype="x-html-li">One</g><g ctype="x-html-li">Two</g>` is 1 word, though the
+    same list in HTML is 2. Words in XLIFF 2's `ignorable` are unpaid.
+16. Each of these is a 100% match: `Delete <ph>%s</ph> files` and `Delete files`; `access ✓` and
+    `access ✗`; `1 : 2`, `1 / 2` and `1 - 2`; and `It is safe?` and `It is safe.`
+
+**A quote that's too high, with no warning.**
+
+17. A plain job in English earns nothing from a TMX memory whose header says `srclang="de"`, unless
+    `--from` is given. The report doesn't say which languages were used.
+18. A segment that's already `approved` or `final` is billed in full. So are words in a `mrk` with
+    `mtype="protected"` or `translate="no"`.
+19. `don’t` isn't the same word as `don't`, and `Price: $ 5` doesn't repeat `Price: $5`.
+20. U+2028, U+0085 and a form feed end no line, so repeats that they part are paid in full.
+
+**The report.**
+
+21. A direction embedding, as in Hebrew or Arabic text, is shown as `�`.

@@ -1,9 +1,7 @@
 # Notes
 
 ## Open questions
-- Does `--split` cut `<b>Stop.</b> Then` and `Stop.<br/>Then`? The ticket's "followed at once" says no,
-  but a tag would then change the new count's bands, against rules 3 and 7. So the program looks for
-  cuts in the line as the new count reads it. It cuts both, and never cuts inside a tag.
+None.
 
 ## Rules that must always hold
 1. Every billable word falls into exactly one rate band, and a sign on its own is never billed.
@@ -53,6 +51,7 @@
 - The rate has at most six decimal places. Only the total price is rounded, with half a cent going up.
 
 ### Cutting into sentences
+- Cuts are looked for in the line as the new count reads it, and none is made inside a tag.
 - A line is cut after the first space, tab or layout tag that follows the `.`, `!` or `?`. Tags before
   the cut stay with the earlier sentence, so `<p>One.</p><p>Two.</p>` is cut between its paragraphs,
   and `<b>One. </b>Two.` before `</b>`. Only the old count and the report can tell.

@@ -1193,3 +1193,128 @@ test "with --split, codes and tags beside a stop change nothing in the new count
     expect new_column == ["2", "0", "0", "0", "2", "4", "2.50", "2.50"]
   }
 }
+
+test "a job that ends in .mxliff is XLIFF" with scenarios {
+  job = """
+    <?xml version="1.0"?>
+    <xliff version="1.2" xmlns="urn:oasis:names:tc:xliff:document:1.2"><file
+      source-language="en" target-language="de-DE"
+      datatype="plaintext" original="a"><body>
+    <trans-unit id="1"><source>Open the valve slowly.</source>
+      <target>Ventil langsam öffnen.</target></trans-unit>
+    <trans-unit id="2"><source>Open the valve slowly.</source>
+      <target>Ventil langsam öffnen.</target></trans-unit>
+    </body></file></xliff>
+
+    """
+  memory = """
+    <tmx version="1.4"><header srclang="en"/><body>
+    <tu><tuv xml:lang="en"><seg>Open the valve slowly.</seg></tuv>
+      <tuv xml:lang="de-DE"><seg></seg></tuv></tu>
+    <tu><tuv xml:lang="en"><seg>Open the valve slowly.</seg></tuv>
+      <tuv xml:lang="fr"><seg>Ouvrez la vanne lentement.</seg></tuv></tu>
+    </body></tmx>
+
+    """
+  expected = """
+    Match           Paid   Old   New  Change
+    100%             25%     0     4      +4
+    95-99%           40%     0     0       0
+    85-94%           60%     0     0       0
+    75-84%           80%     0     0       0
+    no match        100%     8     4      -4
+    Words                    8     8       0
+    Weighted words        8.00  5.00   -3.00
+    Price                 0.80  0.50   -0.30
+
+    Sentences that moved to a different rate: 1
+
+    Segment 2: was 4 words paid at 100%, now 4 words paid at 25%
+      sentence                        Open the valve slowly.
+      old match  none
+      new match  100%  job segment 1  Open the valve slowly.
+
+    Sentences with the same rate and a different word count: 0
+
+    """
+  expect ran("job.MXLIFF --memory memory.tmx --rate 0.10", [
+    ("job.MXLIFF", job),
+    ("memory.tmx", memory),
+  ]) == CommandResult { stdout: expected }
+}
+
+test "XLIFF under another name is refused" with scenarios {
+  job = """
+    \u{feff}<?xml version="1.0"?>
+    <!-- exported -->
+    <xliff version="1.2" xmlns="urn:oasis:names:tc:xliff:document:1.2"><file
+      source-language="en" target-language="de-DE"
+      datatype="plaintext" original="a"><body>
+    <trans-unit id="1"><source>Open the valve slowly.</source>
+      <target>Ventil langsam öffnen.</target></trans-unit>
+    </body></file></xliff>
+
+    """
+  expect_refusal(ran("job.xml --rate 0.10", [("job.xml", job)]), "job.xml")
+}
+
+test "TMX under another name is refused" with scenarios {
+  job = """
+    <?xml version="1.0"?>
+    <xliff version="1.2" xmlns="urn:oasis:names:tc:xliff:document:1.2"><file
+      source-language="en" target-language="de-DE"
+      datatype="plaintext" original="a"><body>
+    <trans-unit id="1"><source>Open the valve slowly.</source>
+      <target>Ventil langsam öffnen.</target></trans-unit>
+    </body></file></xliff>
+
+    """
+  memory = """
+    <!DOCTYPE tmx SYSTEM "tmx14.dtd">
+    <tmx version="1.4"><header srclang="en"/><body>
+    <tu><tuv xml:lang="en"><seg>Open the valve slowly.</seg></tuv></tu>
+    </body></tmx>
+
+    """
+  expect_refusal(
+    ran("job.txlf --memory memory.xml --rate 0.10", [("job.txlf", job), ("memory.xml", memory)]),
+    "memory.xml",
+  )
+}
+
+test "a plain file may begin with another tag, or mention a root later" with scenarios {
+  job = """
+    <xliff:g id="n">5</xliff:g> files were copied.
+
+    """
+  memory = """
+    Export <tmx> first. 5 files were copied.
+    5 files were copied.
+
+    """
+  expected = """
+    Match           Paid   Old   New  Change
+    100%             25%     0     4      +4
+    95-99%           40%     0     0       0
+    85-94%           60%     0     0       0
+    75-84%           80%     0     0       0
+    no match        100%     6     0      -6
+    Words                    6     4      -2
+    Weighted words        6.00  1.00   -5.00
+    Price                 0.60  0.10   -0.50
+
+    Sentences that moved to a different rate: 1
+
+    Line 1: was 6 words paid at 100%, now 4 words paid at 25%
+      sentence                        <xliff:g id="n">5</xliff:g> files were copied.
+      old match  none
+      new match  100%  memory line 2  5 files were copied.
+
+    Sentences with the same rate and a different word count: 0
+
+    """
+  expect ran("job.txt --memory memory.txt --rate 0.10 --split --split", [
+    ("job.txt", job),
+    ("memory.txt", memory),
+  ]) == CommandResult { stdout: expected }
+}

@@ -2,7 +2,7 @@
 import server/scenarios { CommandResult, run_command, write_file }
 import ./drafts { Drafts, Paragraphs }
 import ./plain_report
-import ./xml_drafts { Dialect, Encoding, Entries, Units }
+import ./xml_drafts { Dialect, Encoding, Entries, Preambles, Units }
 
 fn with_files(memory: Str, job: Str, scene: fn()) {
   scenarios.run(main, autostart: false, files: [("memory", memory), ("job", job)], scene)
@@ -92,6 +92,40 @@ test "XLIFF and TMX get the report of plain files of their unlocked segments and
         .replace("\nLine ", "\nSegment ")
         .replace("job line", "job segment")
         .replace("memory line", "memory entry")
+  })
+}
+
+test "whatever its name, XLIFF or TMX is read as that or refused, and never as plain text" (
+  memory: Entries,
+  job: Units,
+  dialect: Dialect,
+  preambles: Preambles,
+  has_prefix: Bool,
+  encoding: Encoding?,
+) with scenarios {
+  with_files("", "w0 w1 w2 w3", () => {
+    for (option, root, ending, xml) in [
+      ("", "xliff", ".xlf", xml_drafts.xliff(job, dialect)),
+      ("job --from en --memory ", "tmx", ".tmx", xml_drafts.tmx(memory)),
+    ] {
+      text = preambles.map(preamble => preamble.text).join("")
+        + if has_prefix { xml_drafts.prefixed(xml, root) } else { xml }
+      bytes = (encoding else :utf8).encode(if encoding is none { "\u{feff}{text}" } else { text })
+      write_file("right{ending}", bytes)
+      right = run_command("{option}right{ending} --rate 1")
+      for name in ["a.mxliff", "a.TXLF", "a.xml", "a.txt", "a{ending}.bak", "unnamed"] {
+        write_file(name, bytes)
+        outcome = run_command("{option}{name} --rate 1")
+        if name is not "a.mxliff" | "a.TXLF" {
+          expect_refusal(outcome, name)
+          expect_refusal(outcome, "end in {ending}")
+        } else if root == "xliff" {
+          expect outcome.exit_code == right.exit_code and outcome.stdout == right.stdout
+        } else {
+          expect_refusal(outcome, "a memory can't be XLIFF")
+        }
+      }
+    }
   })
 }
 

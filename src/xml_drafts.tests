@@ -91,6 +91,23 @@ pub fn tmx(entries: [Entry]) -> Text {
   "<tmx><header srclang='fr'/><body>{body.join("")}</body></tmx>"
 }
 
+// What may come before a root. Some of it isn't well formed, or only in some orders.
+pub table Preamble | text: Str {
+  space            | " \t\r\n"
+  declaration      | `<?xml version="1.0"?>`
+  instruction      | "<?tool it's > <a> ?>"
+  comment          | "<!-- it's -- <a> ]> -->"
+  doctype          | `<!DOCTYPE a SYSTEM "it's>[">`
+  subset           | `<!DOCTYPE a [<!-- it's ]> --><?b "?><!ENTITY % c '"]><a>'> %c; ] >`
+}
+
+pub type Preambles = List<Preamble> where it.size <= 4
+
+// Gives a document's root a prefix.
+pub fn prefixed(xml: Str, root: Str) -> Text {
+  xml.replace("<{root}", "<é.1:{root}\nxmlns:é.1='u'").replace("</{root}", "</é.1:{root}")
+}
+
 // The plain files have a blank line for each locked segment and unusable entry.
 pub fn plain_job(units: [Unit]) -> Text {
   lines = units.map(unit => {

@@ -61,6 +61,9 @@ None.
 - A sign joins only a word of its own sentence.
 
 ### XLIFF and TMX
+- A plain file begins with a start tag if the name is followed by `>`, `/>`, or an attribute's name
+  and `=`. So `<tmx file name> is missing` is prose. What comes before the tag may be in any order,
+  and needn't be well formed so long as each part ends. Its white space is spaces, tabs and line ends.
 - The byte-order mark decides the encoding, whatever the XML declaration says.
 - XML isn't well formed if it uses a prefix that it hasn't declared.
 - An element is XLIFF's or TMX's if it's in the root's namespace, or in none. So `<my:ph>` is no

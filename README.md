@@ -71,9 +71,14 @@ match an earlier one of its own line. The new count bills as many words as it do
   `job segment 3.1` and `memory entry 7.2`. A line that wasn't cut has just its number.
 
 ## XLIFF and TMX
-A job whose name ends in `.xlf`, `.xliff`, `.sdlxliff` or `.mqxliff` is XLIFF 1.2 or 2, and a memory
-ending in `.tmx` is TMX, in any case. They may be UTF-8, or UTF-16 with a byte-order mark, and
-either goes with a plain file.
+A job whose name ends in `.xlf`, `.xliff`, `.sdlxliff`, `.mqxliff`, `.mxliff` or `.txlf` is XLIFF
+1.2 or 2, and a memory ending in `.tmx` is TMX, in any case. They may be UTF-8, or UTF-16 with a
+byte-order mark, and either goes with a plain file.
+
+A job or memory with any other name is refused if it begins with the start tag of an `xliff` or `tmx`
+element, with or without a prefix. The message gives the ending that it needs. A byte-order mark,
+white space, an XML declaration, processing instructions, comments and a DOCTYPE may come first, and
+the rest needn't be well formed.
 
 - **Segments.** In 1.2, a segment is a `trans-unit`'s own `source`, or instead each `mrk` with
   `mtype="seg"` in its `seg-source`. In 2, it's each `segment`'s `source`. It's locked if the
@@ -193,7 +198,7 @@ the sentences of each line have as many words in the new count as the whole line
   decimal points, en dashes and signs are compared as above.
 - That the whole report says what a slow, plain version's does, on generated jobs, with and
   without `--split`.
-- Reading XML, telling a file's format by its name, and that generated XLIFF and TMX get the same
-  report as plain files do.
+- Reading XML, telling a file's format by its name or by how it begins, and that generated XLIFF and
+  TMX get the same report as plain files do.
 - That both counts take the same spellings as tags, apart from prose. They also differ on a quote
   that never ends, and on a tag inside what begins like one. NOTES.md has examples.

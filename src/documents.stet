@@ -23,24 +23,39 @@ pub type Document {
 }
 
 pub fn decode(file: [u8]) -> Text {
-  text = match file.be16(0) {
-    some(0xfffe) => from_utf16(file, high: 1)
-    some(0xfeff) => from_utf16(file, high: 0)
-    else => (copy file).into_text()
+  text = if utf16_units(file) is some(units) {
+    if file.size % 2 == 0 { from_utf16(units) } else { none }
+  } else {
+    (copy file).into_text()
   }
 
   text else fail Problem { message: "it isn't UTF-8, or UTF-16 with a byte-order mark" }
 }
 
-// `high` is the place of each unit's high byte.
-fn from_utf16(file: [u8], high: Int) -> Text? {
-  if file.size % 2 != 0 { return none }
-  units =
-    List.filled_by(file.size / 2, at => u16(file[2 * at + high]) * 256 + file[2 * at + 1 - high])
+// Returns none unless the file has UTF-16's byte-order mark.
+fn utf16_units(file: [u8]) -> List<u16>? {
+  // This is the place of each unit's high byte.
+  high = match file.be16(0) {
+    some(0xfffe) => 1
+    some(0xfeff) => 0
+    else => return none
+  }
+
+  List.filled_by(file.size / 2, at => u16(file[2 * at + high]) * 256 + file[2 * at + 1 - high])
+}
+
+fn from_utf16(units: [u16]) -> Text? {
   text = Text.from_utf16(units)
 
   // Half of a surrogate pair has been replaced, and so doesn't come back.
   if text.to_utf16() == units { text } else { none }
+}
+
+// The name of the element that a file begins with, without its prefix. The rest may be anything.
+pub fn apparent_root(file: [u8]) -> Text? {
+  text = if utf16_units(file) is some(units) { Text.from_utf16(units) } else { file.utf8_lossy() }
+  name = prolog.first_element(text) catch _ { return none }
+  split_name(name).1
 }
 
 // Starts at the root, which has to have this name.

@@ -76,6 +76,38 @@ test "the root has to have the name that was promised" {
   }
 }
 
+test "a root is apparent from the start of its tag, whatever follows" {
+  start = each("<tmx>", "<tmx/>", "<tmx\n/>", "<a:tmx >", "<tmx a = 1", "<!--<a>--> <?xml?><tmx>")
+  expect apparent_root(concat([start, [0xe9, 0], "</a>"])) == "tmx"
+  expect apparent_root(concat([Encoding.utf16_big.encode(start), [0xd8, 0, 0]])) == "tmx"
+}
+
+test "no other text has xliff or tmx for its apparent root" {
+  for text in [
+    "",
+    "<tmx",
+    "<tmx/a>",
+    "<TMX>",
+    "<tmxs>",
+    "<tmx-1>",
+    "< tmx>",
+    "</tmx>",
+    "<1:tmx>",
+    "<a:b:tmx>",
+    "<a><tmx>",
+    "<tmx file name> is missing.",
+    `<xliff:g id="n">5</xliff:g>`,
+    "Export <tmx> first.",
+    "<!-- a --> Export\n<tmx>",
+    "<!-- <tmx>",
+    "<?a <tmx>",
+    "<!DOCTYPE a [<tmx>",
+    "<!DOCTYPE a '><tmx>",
+  ] {
+    expect apparent_root(text) is not some("xliff" | "tmx")
+  }
+}
+
 test "only elements in the root's namespace, or in none, have names" {
   expect children(`<t:tmx xmlns:t="t" xmlns:my="m"><t:a/><b/><my:c/><d xmlns="t"/></t:tmx>`)
     == ["a", "b", "", "d"]

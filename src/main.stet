@@ -40,7 +40,7 @@ type Format = plain | xliff | tmx
 
 fn format_of(name: Str) -> Format {
   match name.lower_ascii().cut_last('.').1 {
-    some("xlf" | "xliff" | "sdlxliff" | "mqxliff") => :xliff
+    some("xlf" | "xliff" | "sdlxliff" | "mqxliff" | "mxliff" | "txlf") => :xliff
     some("tmx") => :tmx
     else => :plain
   }
@@ -51,7 +51,14 @@ data Refusal { file: Text, reason: Text }
 fn refusal(file: cli.File, reason: Str) -> Refusal { Refusal { file: file.text(), reason } }
 
 fn read_sentences(file: cli.File) -> List<Sentence> {
-  text = io.read_text(file.path())
+  bytes = io.read(file.path())
+  match documents.apparent_root(bytes) {
+    some("xliff") => fail refusal(file, "it's XLIFF, so its name has to end in .xlf")
+    some("tmx") => fail refusal(file, "it's TMX, so its name has to end in .tmx")
+    else => {}
+  }
+
+  text = bytes.utf8() else fail io.error(file.path(), :not_utf8)
 
   // UTF-16 and UTF-32 can pass for UTF-8, but have a zero byte in each space and line end.
   if text.has(0) { fail io.error(file.path(), :not_utf8) }
@@ -59,8 +66,12 @@ fn read_sentences(file: cli.File) -> List<Sentence> {
 }
 
 spec fn was_read(file: cli.File, found: [Sentence]) -> Bool {
-  any io.read_text(path, _) returned text {
-    path == file.path() and not text.has(0) and sentences.parse(text) == found
+  any io.read(path, _) returned bytes {
+    path == file.path()
+      and documents.apparent_root(bytes) is not some("xliff" | "tmx")
+      and bytes.utf8() is some(text)
+      and not text.has(0)
+      and sentences.parse(text) == found
   }
 }
 

@@ -1352,3 +1352,36 @@ test "a plain file may begin with another tag, or mention a root later" with sce
     ("memory.txt", memory),
   ]) == CommandResult { stdout: expected }
 }
+
+test "a memory with no entry in both of the job's languages is refused" with scenarios {
+  job = """
+    <?xml version="1.0"?>
+    <xliff version="1.2" xmlns="urn:oasis:names:tc:xliff:document:1.2"><file
+      source-language="en" target-language="zh-CN"
+      datatype="plaintext" original="a"><body>
+    <trans-unit id="1"><source>Open the valve slowly.</source></trans-unit>
+    </body></file></xliff>
+
+    """
+  memory = """
+    <tmx version="1.4"><header srclang="en"/><body>
+    <tu><tuv xml:lang="en"><seg>Open the valve slowly.</seg></tuv>
+      <tuv xml:lang="zh-Hans-CN"><seg>慢慢打开阀门。</seg></tuv></tu>
+    <tu><tuv xml:lang="fr"><seg>Ouvrez.</seg></tuv>
+      <tuv xml:lang="zh-CN"><seg>打开。</seg></tuv></tu>
+    </body></tmx>
+
+    """
+  expect_refusal(
+    ran("job.xlf --memory memory.tmx --rate 0.10", [("job.xlf", job), ("memory.tmx", memory)]),
+    "--to",
+  )
+}
+
+test "a memory with nothing in the language of --to is refused, and named" with scenarios {
+  memory = "<tmx><header srclang='en'/><body><tu><tuv xml:lang='en'><seg>Stop.</seg></tuv>"
+    + "<tuv xml:lang='de-DE'><seg>Halt.</seg></tuv></tu></body></tmx>"
+  outcome = ran("job --memory old.tmx --to ger --rate 1", [("job", "Stop."), ("old.tmx", memory)])
+  expect_refusal(outcome, "old.tmx")
+  expect_refusal(outcome, "--to")
+}

@@ -59,7 +59,7 @@ pub fn Memory.usable(self, wanted: Languages) -> List<Sentence> {
   claim succeeds
     == (known is some(language)
       and (@entries.is_empty() or any entry in @entries {
-        any variant in entry { variant.is_in(language) }
+        has_languages(entry, language, wanted.target)
       }))
 
   // Only a sentence that has been translated earns a discount, under its entry's number.
@@ -100,6 +100,16 @@ pub fn Memory.usable(self, wanted: Languages) -> List<Sentence> {
   }
 
   sentences.from_lines(lines, :entry)
+}
+
+// True if one of the entry's texts is in the source language, and another in any target language
+// that's wanted. They may be blank.
+spec fn has_languages(entry: Entry, source: Str, target: Text?) -> Bool {
+  any at, variant in entry {
+    variant.is_in(source) and if target is some(wanted) {
+      any other_at, other in entry { other_at != at and other.is_in(wanted) }
+    }
+  }
 }
 
 // The entry's first line in the source language, if another has a word in the target language.

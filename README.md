@@ -102,7 +102,8 @@ the rest needn't be well formed.
 - **These are refused:** XML that isn't well formed, has the wrong root or uses an entity that its
   DOCTYPE declares; a job named as TMX, or a memory as XLIFF; a job whose `file`s declare languages
   that don't match; and a memory whose source language is unknown, or that has entries but none in
-  it.
+  it. If there's a target language, a memory with entries is also refused unless one has a `tuv` in
+  the source language and another in the target language. Blank ones will do for that.
 
 ## How the new count reads a line
 - **A layout tag is read as a space,** so `<li>One</li><li>Two</li>` is one sentence of 2 words. The
@@ -176,8 +177,9 @@ lines and words end, what counts as a letter or a number, and which spellings ar
   locks is only tested, and so is leaving out targets, notes and suggested matches.
 - **Entries.** Of the entries that were found, just those that have a translation, with at least one
   word in the target language, can be matched. Each is matched by its first text in the source
-  language, under its own number. Finding the entries is only tested. So are choosing the two
-  languages, and telling whether a text is in one of them.
+  language, under its own number. They're refused if, and only if, the source language is unknown or
+  they lack a language, as described above. Finding the entries is only tested. So are choosing the
+  two languages, and telling whether a text is in one of them.
 - **Codes.** `<g>`, `</g>` and `<x/>` are well-formed formatting tags, and `<br/>` is a layout tag,
   so the rules for tags hold for them. Turning a segment's codes into those tags is only tested. So
   it's only tested that changing codes never changes the count.

@@ -86,6 +86,11 @@ test "XLIFF and TMX get the report of plain files of their unlocked segments and
     write_file("job.xlf", encodings.1.encode(xml_drafts.xliff(job, dialect)))
     from_plain = run_command("job --memory memory --rate 0.125")
     from_xml = run_command("job.xlf --memory memory.tmx --rate 0.125")
+    if not memory.is_empty() and memory.all(entry => entry.translation is :other_language) {
+      expect_refusal(from_xml, "--to")
+      return
+    }
+
     expect from_xml.exit_code == 0 and from_xml.stderr == ""
     expect squeezed(from_xml.stdout)
       == squeezed(from_plain.stdout)

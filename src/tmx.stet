@@ -58,9 +58,8 @@ pub fn Memory.usable(self, wanted: Languages) -> List<Sentence> {
   spec known = wanted.source else @source_language
   claim succeeds
     == (known is some(language)
-      and (@entries.is_empty() or any entry in @entries {
-        has_languages(entry, language, wanted.target)
-      }))
+      and (@entries.is_empty()
+        or any entry in @entries { has_languages(entry, language, wanted.target) }))
 
   // Only a sentence that has been translated earns a discount, under its entry's number.
   claim if succeeds and known is some(language) {
@@ -90,6 +89,14 @@ pub fn Memory.usable(self, wanted: Languages) -> List<Sentence> {
     fail Problem { message: "it has no entry in {source}, so give its source language with --from" }
   }
 
+  if has_source
+      and wanted.target is some(target)
+      and not @entries.any(entry => has_both(entry, source, target)) {
+    fail Problem {
+      message: "it has no entry from {source} into {target}, so give its target language with --to",
+    }
+  }
+
   lines = @entries.map(entry => usable_line(entry, source, wanted.target))
 
   // Without this step, only the longer search proves that no usable entry is left out.
@@ -106,10 +113,27 @@ pub fn Memory.usable(self, wanted: Languages) -> List<Sentence> {
 // that's wanted. They may be blank.
 spec fn has_languages(entry: Entry, source: Str, target: Text?) -> Bool {
   any at, variant in entry {
-    variant.is_in(source) and if target is some(wanted) {
-      any other_at, other in entry { other_at != at and other.is_in(wanted) }
+    variant.is_in(source)
+      and if target is some(wanted) {
+        any other_at, other in entry { other_at != at and other.is_in(wanted) }
+      }
+  }
+}
+
+fn has_both(entry: Entry, source: Str, target: Str) -> Bool {
+  claim result == has_languages(entry, source, target)
+
+  first = entry.find_where(variant => variant.is_in(source)) else return false
+
+  // A text in en is in both en-US and en-GB, so the first may have to be the target.
+  may_be_target = entry[first].is_in(target)
+  for at, other in entry {
+    if at != first and (other.is_in(target) or (may_be_target and other.is_in(source))) {
+      return true
     }
   }
+
+  false
 }
 
 // The entry's first line in the source language, if another has a word in the target language.

@@ -59,5 +59,26 @@ test "a memory is refused if it has entries, and none has the source language" {
     each("<tu/>", tu([("de", "a"), ("fr", "b")])),
     en_de,
   ) fails Problem { message: "it has no entry in en, so give its source language with --from" }
-  expect usable("", each("", tu([("en", "")]), tu([("en", "a"), ("fr", "b")])), en_de) == []
+  expect usable("", "", en_de) == []
+}
+
+test "a memory is refused if a target language is wanted, and no entry has it beside the source" {
+  body = each(tu([("en", "")]), tu([("en", "a"), ("fr", "b")]) + tu([("fr", "b"), ("de", "c")]))
+  expect usable("", body, en_de) fails Problem {
+    message: "it has no entry from en into de, so give its target language with --to",
+  }
+
+  expect usable("", tu([("en", "")]), Languages { source: "en" }) == []
+}
+
+test "a blank text saves a memory from refusal, and still earns nothing" {
+  body =
+    each(tu([("en", "a"), ("de", "")]), tu([("de", "a"), ("en", "")]), tu([("en", ""), ("de", "")]))
+  expect usable("", body + tu([("en", "b"), ("fr", "c")]), en_de) == []
+}
+
+test "a text that's in both languages needs another beside it" {
+  wanted = Languages { source: "en-US", target: "en-GB" }
+  expect usable("", tu([("en", "a")]), wanted) fails Problem { .. }
+  expect usable("", tu([("en", "a"), ("en-US", "b")]), wanted) == []
 }

@@ -1390,3 +1390,14 @@ test "a memory with nothing in the language of --to is refused, and named" with 
   expect_refusal(outcome, "old.tmx")
   expect_refusal(outcome, "--to")
 }
+
+test "a second memory or rate is refused" with scenarios {
+  sentence = "Open the valve slowly.\n"
+  files: List<(Str, [u8])> = [
+    ("job.txt", sentence),
+    ("a.txt", sentence),
+    ("b.txt", "Close the lid.\n"),
+  ]
+  expect_refusal(ran("job.txt --memory a.txt --memory=b.txt --rate 0.10", files), "--memory")
+  expect_refusal(ran("job.txt --rate 0.10 --rate 0.10", files), "--rate")
+}

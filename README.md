@@ -14,7 +14,8 @@ Python 3.11 or later and a C compiler.
 
 The job and the optional memory are UTF-8 text, with one source sentence on each line, or else XLIFF
 and TMX, as described below. `--rate` is the full price of one word. If a line may hold several
-sentences, add `--split`.
+sentences, add `--split`. A run is refused if it gives `--memory`, `--rate`, `--from` or `--to` more
+than once, even with the same value.
 
 ```
 $ tmp/main example/job.txt --memory example/memory.txt --rate 0.12
@@ -48,9 +49,9 @@ Line 4: was 9 words paid at 100%, now 9 words paid at 60%
 Sentences with the same rate and a different word count: 0
 ```
 
-It exits with 2 for a wrong option, a plain file that isn't UTF-8, XLIFF or TMX that's refused, or a
-failed read or write, and with 1 if the price is too large to hold or the old module's count is
-refused.
+It exits with 2 for a wrong or repeated option, a plain file that isn't UTF-8, XLIFF or TMX that's
+misnamed or refused, or a failed read or write. It exits with 1 if the price is too large to hold or
+the old module's count is refused.
 
 A job of 10,000 sentences against 100,000 takes 10 to 25 seconds, in any format, and with or without
 `--split`. A long job whose lines are all made from the same few words is slower: 50,000 such lines

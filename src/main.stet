@@ -164,7 +164,7 @@ fn run(options: Options) {
 }
 
 fn main() -> u8 {
-  options = cli.read<Options>("recount") catch e { return cli.report(e) }
+  options = cli.read<Options>("recount", reject_repeats: true) catch e { return cli.report(e) }
   run(options) catch e {
     return match e {
       old_module.Problem(problem) => io.report(1, "recount: {problem.message}")

@@ -1401,3 +1401,31 @@ test "a second memory or rate is refused" with scenarios {
   expect_refusal(ran("job.txt --memory a.txt --memory=b.txt --rate 0.10", files), "--memory")
   expect_refusal(ran("job.txt --rate 0.10 --rate 0.10", files), "--rate")
 }
+
+test "an option's value can't be given twice, however it's written, and --split can"
+    with scenarios {
+  with_files("Stop. Go.", "Go. Stop.", () => {
+    once = "job --split --memory memory --rate 1 --from en --to de"
+    quoted = run_command(once)
+    expect quoted.exit_code == 0
+    expect run_command("--split {once} --split") == quoted
+    for (option, value) in [
+      ("--memory", "memory"),
+      ("--memory", "job"),
+      ("--rate", "1"),
+      ("--rate", "2"),
+      ("--from", "en"),
+      ("--from", "fr"),
+      ("--to", "de"),
+      ("--to", "fr"),
+    ] {
+      for again in ["{option} {value}", "{option}={value}"] {
+        expect_refusal(run_command("{again} {once}"), option)
+        expect_refusal(run_command("{once} {again}"), option)
+      }
+    }
+
+    expect_refusal(run_command("{once} --to="), "--to")
+    expect_refusal(run_command("--from= {once}"), "--from")
+  })
+}

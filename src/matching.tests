@@ -1,3 +1,6 @@
+import random
+import ./plain_report
+
 fn closest(earlier: [Str], sentence: Str) -> Match? {
   var seen = Seen()
   for text in earlier { seen.add(sentences.billable_words(text)) }
@@ -21,19 +24,41 @@ test "a catalog's line is the match only if its own part makes it closer than th
   expect closest(lines, "part 100 is in stock") == Match { source: 0, score: 80 }
 }
 
-type Word = red | green | blue
-
-test "the index finds what a full search does" (job: List<List<Word>>) {
+fn expect_as_a_full_search(job: [Words]) {
   var seen = Seen()
-  for sentence in job.filter(sentence => not sentence.is_empty()) {
-    words = sentence.map(word => Text(word.name))
+  for words in job {
     var expected: Match? = none
     for source, other in seen.sentences {
-      score = likeness.score(words, other)
+      score = plain_report.new_score(words, other)
       if score > (expected?.score else 74) { expected = Match { source, score } }
     }
 
     expect seen.closest(words) == expected
     seen.add(words)
   }
+}
+
+type Word = red | green | blue
+
+test "the index finds what a full search does" (job: List<List<Word>>) {
+  expect_as_a_full_search(job.map(sentence => sentence.map(word => Text(word.name))))
+}
+
+test "it does so for long lines, each an edited copy of an earlier one" (seed: u64) {
+  var rng = random.new(seed)
+  known_words = [2, 20, 2_000][rng.below(3)]
+  var job: List<Words> = [List.filled_by(140 + rng.below(60), _ => "{rng.below(known_words)}")]
+  for _ in 0..5 {
+    var words = copy job[rng.below(job.size)]
+    for _ in 0..rng.below([3, 70][rng.below(2)]) {
+      if rng.below(3) > 0 { _ = words.remove(rng.below(words.size)) }
+      if rng.below(3) > 0 {
+        words.insert(rng.below(words.size + 1), "{rng.below(known_words)}")
+      }
+    }
+
+    job.push(words)
+  }
+
+  expect_as_a_full_search(job)
 }

@@ -79,7 +79,7 @@ fn old_score(a: [Text], b: [Text]) -> Int {
   100 * (b.size - unused.size) / max(a.size, b.size)
 }
 
-fn new_score(a: [Text], b: [Text]) -> Int {
+pub fn new_score(a: [Text], b: [Text]) -> Int {
   if a.is_empty() { return 0 }
   var edits = List.filled_by(a.size + 1, i => List.filled_by(b.size + 1, j => Int(i) + j))
   for i, word in a {

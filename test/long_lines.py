@@ -34,3 +34,22 @@ def new_totals(job):
 assert new_totals([prose(10_000) for _ in range(30)]) == [0, 0, 0, 0, 300_000]
 licence = prose(1_600)
 assert new_totals([replaced(licence, 10) for _ in range(200)]) == [0, 199 * 1_600, 0, 0, 1_600]
+
+# However long its lines are, a job is quick if they're unlike, even if they share all their words,
+# and if they differ in a few places.
+for size in [1_000, 25_000, 150_000]:
+    lines = 300_000 // size
+    first = prose(size)
+    for make in [lambda: prose(size, known_words=3_000), lambda: rng.sample(first, size)]:
+        assert new_totals([make() for _ in range(lines)]) == [0, 0, 0, 0, 300_000]
+
+    copies = [replaced(first, size // 100)[n % 3 :] + ["end"] * (n % 5) for n in range(1, lines)]
+    assert new_totals([first] + copies) == [0, sum(map(len, copies)), 0, 0, size]
+
+# One edit decides a long line's band.
+first = prose(20_000)
+for band, edits in enumerate([0, 1_000, 3_000, 5_000]):
+    for extra in [0, 1]:
+        expected = [0, 0, 0, 0, 20_000]
+        expected[band + extra] += 20_000
+        assert new_totals([first, replaced(first, edits + extra)]) == expected

@@ -23,45 +23,146 @@ pub spec fn true_score(a: [Text], b: [Text]) -> Int {
 }
 
 // The share of the longer sentence that needs no edit. It's rounded down, so that even one edit in
-// a very long sentence keeps it below 100.
-pub fn score(a: [Text], b: [Text]) -> Percent {
+// a very long sentence keeps it below 100. Returns none if it's below `lowest`.
+pub fn score(a: [Text], b: [Text], lowest: Percent) -> Percent? {
   require not a.is_empty()
-  claim result == true_score(a, b)
+  claim match result {
+    some(found) => found == true_score(a, b) and found >= lowest
+    none => true_score(a, b) < lowest
+  }
 
   longest = max(a.size, b.size)
-  100 * (longest - edit_distance(a, b)) / longest
+  edits = try edit_distance(a, b, most_edits(longest, lowest))
+  100 * (longest - edits) / longest
 }
+
+// The most edits that leave a score of `lowest`.
+pub fn most_edits(longest: Size, lowest: Percent) -> Size { longest * (100 - lowest) / 100 }
 
 // The most that two sentences can score if no more than `shared` of their words can be kept.
 pub fn ceiling(shared: Size, longest: Size) -> Int { 100 * shared / longest }
 
-// The fewest words to insert, delete or replace to turn a into b.
-fn edit_distance(a: [Text], b: [Text]) -> Int {
-  claim result == distance(a, b, a.size, b.size)
+// True if `reach` is how many of a's words can be turned into `shift` more of b's by these edits.
+// It's below every start that b has if there's none.
+spec fn is_reach(a: [Text], b: [Text], shift: Int, edits: Int, reach: Int) -> Bool {
+  every i in max(0, -shift)..=min(a.size, b.size - shift) {
+    (distance(a, b, i, i + shift) <= edits) == (i <= reach)
+  }
+}
 
-  var row = List.filled_by(b.size + 1, j => Int(j))
-  for i, word in a {
-    // The row has the distance from a's first i words to each start of b.
-    invariant every k in 0..=b.size { row[k] == distance(a, b, i, k) }
+// The fewest words to insert, delete or replace to turn a into b, or none if that's over `limit`.
+// This is Ukkonen's method, whose work grows with the square of the edits and not of the words.
+fn edit_distance(a: [Text], b: [Text], limit: Size) -> Int? {
+  spec needed = distance(a, b, a.size, b.size)
+  claim result == if needed <= limit { some(needed) } else { none }
 
-    var diagonal = row[0]
-    row[0] = i + 1
-    for j, other in b {
-      invariant row.size == b.size + 1 and diagonal == distance(a, b, i, j)
+  goal = b.size - a.size
+  if goal.abs() > limit { return none }
 
-      // The row is overwritten in place, so it's new up to j.
-      invariant every k in 0..=j { row[k] == distance(a, b, i + 1, k) }
+  // It has each shift's reach, with that of no shift in the middle.
+  middle = limit + 1
+  var reaches = List.filled(2 * middle + 1, -1)
+  for edits in 0..limit + 1 {
+    invariant reaches.size == 2 * middle + 1 and needed >= edits
+    invariant every slot, reach in reaches {
+      if (slot - middle - goal).abs() <= limit - edits + 1 {
+        is_reach(a, b, slot - middle, edits - 1, reach)
+      }
+    }
 
-      // After that, it's still the previous row.
-      invariant every k in j + 1..=b.size { row[k] == distance(a, b, i, k) }
+    // An edit changes the shift by one at most, and those that are left have to get it to `goal`.
+    spare = limit - edits
+    low = max(-edits, goal - spare)
+    high = min(edits, goal + spare)
+    var below = reaches[middle + low - 1]
+    spec before = reaches
+    for shift in low..high + 1 {
+      invariant reaches.size == before.size and below == before[middle + shift - 1]
 
-      replaced = diagonal + if word == other { 0 } else { 1 }
-      diagonal = row[j + 1]
-      row[j + 1] = min(replaced, min(row[j], diagonal) + 1)
+      // The reaches are overwritten in place, so they're new from `low` up to this shift.
+      invariant every slot, reach in reaches {
+        if low <= slot - middle < shift {
+          is_reach(a, b, slot - middle, edits, reach)
+        } else {
+          reach == before[slot]
+        }
+      }
+
+      here = reaches[middle + shift]
+      above = reaches[middle + shift + 1]
+      reaches[middle + shift] = extended(a, b, shift, edits, below, here, above)
+      below = here
+    }
+
+    if reaches[middle + goal] >= a.size { return edits }
+  }
+
+  none
+}
+
+// A shift's reach with one more edit, given its own and those of the shifts on either side.
+fn extended(
+  a: [Text],
+  b: [Text],
+  shift: Int,
+  edits: Int,
+  below: Int,
+  here: Int,
+  above: Int,
+) -> Int {
+  proved require -edits <= shift <= edits
+  proved require is_reach(a, b, shift - 1, edits - 1, below)
+  proved require is_reach(a, b, shift, edits - 1, here)
+  proved require is_reach(a, b, shift + 1, edits - 1, above)
+  claim is_reach(a, b, shift, edits, result)
+
+  start = max(0, -shift)
+  end = min(a.size, b.size - shift)
+  var reach = min(max(start, max(below, max(here, above) + 1)), end)
+  if end < start { return reach }
+  proof a_word_is_one_edit(a, b, reach, reach + shift)
+  while reach < end and a[reach] == b[reach + shift] {
+    invariant start <= reach <= end and distance(a, b, reach, reach + shift) <= edits
+    invariant reach == end or reach >= max(below, max(here, above) + 1)
+
+    reach += 1
+  }
+
+  prove if reach < end { distance(a, b, reach + 1, reach + 1 + shift) > edits }
+  prove every i in start..=end { (distance(a, b, i, i + shift) <= edits) == (i <= reach) } by {
+    if i <= reach {
+      more_words_save_no_edit(a, b, shift, i, reach)
+    } else {
+      more_words_save_no_edit(a, b, shift, reach + 1, i)
     }
   }
 
-  row[b.size]
+  reach
+}
+
+// Leaving off either sentence's last word saves one edit at most, and costs one at most.
+proof fn a_word_is_one_edit(a: [Text], b: [Text], i: Int, j: Int) {
+  require 0 <= i <= a.size, 0 <= j <= b.size
+  claim if i > 0 { (distance(a, b, i, j) - distance(a, b, i - 1, j)).abs() <= 1 }
+  claim if j > 0 { (distance(a, b, i, j) - distance(a, b, i, j - 1)).abs() <= 1 }
+  decreases i + j
+
+  if i > 0 and j > 0 {
+    a_word_is_one_edit(a, b, i - 1, j)
+    a_word_is_one_edit(a, b, i, j - 1)
+  }
+}
+
+proof fn more_words_save_no_edit(a: [Text], b: [Text], shift: Int, fewer: Int, more: Int) {
+  require max(0, -shift) <= fewer <= more <= min(a.size, b.size - shift)
+  claim distance(a, b, fewer, fewer + shift) <= distance(a, b, more, more + shift)
+  decreases more
+
+  if fewer < more {
+    more_words_save_no_edit(a, b, shift, fewer, more - 1)
+    a_word_is_one_edit(a, b, more - 1, more + shift)
+    a_word_is_one_edit(a, b, more, more + shift - 1)
+  }
 }
 
 // Only a true repeat scores 100, and every repeat does.

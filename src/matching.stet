@@ -116,10 +116,12 @@ fn list_under(edit index: Index, words: [Text], position: Size) {
 }
 
 // The higher score wins, and then the earlier sentence. A score that earns no discount never does.
-fn beats(source: Size, score: Int, best: Match?) -> Bool {
-  rival = best else return score >= Band.low.lowest_score
-  score > rival.score or (score == rival.score and source < rival.source)
+fn score_to_win(source: Size, best: Match?) -> Int {
+  rival = best else return Band.low.lowest_score
+  if source < rival.source { rival.score } else { rival.score + 1 }
 }
+
+fn beats(source: Size, score: Int, best: Match?) -> Bool { score >= score_to_win(source, best) }
 
 // True if the sentence at `source` has no better right to be the match than `best` has.
 pub spec fn yields_to(earlier: [Words], words: Words, source: Int, best: Match?) -> Bool {
@@ -260,8 +262,8 @@ fn Seen.closest_stand_in(self, words: Words, vocabulary: Set<Text>) -> Match? {
   best
 }
 
-// Returns the better of `best` and the sentence at `source`. Most sentences lose on their length or
-// on the words that they share, which cost much less to find than the edit distance.
+// Returns the better of `best` and the sentence at `source`. Most long sentences lose on their
+// length or on the words that they share, which cost much less to find than the edit distance.
 fn Seen.challenge(self, best: Match?, source: Size, words: Words, vocabulary: Set<Text>) -> Match? {
   proved require source < @sentences.size and words.size > 0
   proved require every word in words { vocabulary.has(word) }
@@ -279,11 +281,15 @@ fn Seen.challenge(self, best: Match?, source: Size, words: Words, vocabulary: Se
   shortest = min(words.size, other.size)
   if not beats(source, likeness.ceiling(shortest, longest), best) { return best }
 
-  shared = other.count(word => vocabulary.has(word))
-  if not beats(source, likeness.ceiling(shared, longest), best) { return best }
+  // Looking a word up costs as much as a few steps of the edit distance.
+  lowest = score_to_win(source, best)
+  if likeness.most_edits(longest, lowest) > (8 * longest).isqrt() {
+    shared = other.count(word => vocabulary.has(word))
+    if not beats(source, likeness.ceiling(shared, longest), best) { return best }
+  }
 
-  score = likeness.score(words, other)
-  if beats(source, score, best) { Match { source, score } } else { best }
+  score = likeness.score(words, other, lowest) else return best
+  Match { source, score }
 }
 
 proof fn lacking_words_lowers_score(words: [Text], sorted: [Text], tried: Int, other: [Text]) {

@@ -2,6 +2,7 @@
 import ./bands { Band }
 import ./likeness { Percent }
 import ./sentences { Words }
+import ./sketches
 
 // `source` is the matched sentence's position, in the order that they were seen.
 pub data Match { source: Size, score: Percent }
@@ -263,7 +264,8 @@ fn Seen.closest_stand_in(self, words: Words, vocabulary: Set<Text>) -> Match? {
 }
 
 // Returns the better of `best` and the sentence at `source`. Most long sentences lose on their
-// length or on the words that they share, which cost much less to find than the edit distance.
+// length or on the words and pairs that they share, which cost much less to find than the edit
+// distance.
 fn Seen.challenge(self, best: Match?, source: Size, words: Words, vocabulary: Set<Text>) -> Match? {
   proved require source < @sentences.size and words.size > 0
   proved require every word in words { vocabulary.has(word) }
@@ -286,6 +288,7 @@ fn Seen.challenge(self, best: Match?, source: Size, words: Words, vocabulary: Se
   if likeness.most_edits(longest, lowest) > (8 * longest).isqrt() {
     shared = other.count(word => vocabulary.has(word))
     if not beats(source, likeness.ceiling(shared, longest), best) { return best }
+    if not beats(source, sketches.ceiling_by_pairs(words, other), best) { return best }
   }
 
   score = likeness.score(words, other, lowest) else return best

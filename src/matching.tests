@@ -62,3 +62,16 @@ test "it does so for long lines, each an edited copy of an earlier one" (seed: u
 
   expect_as_a_full_search(job)
 }
+
+test "it does so for a form that's filled in with small numbers, where ties are common" (
+  seed: u64,
+) {
+  var rng = random.new(seed)
+  form = List.filled_by(4 + rng.below(9), at => if rng.below(2) == 0 { "label{at}" } else { "" })
+  below = 2 + rng.below(6)
+  expect_as_a_full_search(List.filled_by(60, _ => {
+    var words = form.map(word => if word.is_empty() { "{rng.below(below)}" } else { word })
+    if rng.below(4) == 0 { _ = words.remove(rng.below(words.size)) }
+    words
+  }))
+}

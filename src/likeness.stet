@@ -188,7 +188,7 @@ pub proof fn score_is_limited(a: [Text], b: [Text], may_be_shared: fn(Text) -> B
 
   claim true_score(a, b) <= 100 * min(a.size, b.size) / max(a.size, b.size)
   claim true_score(a, b) <= 100 * b.count(may_be_shared) / max(a.size, b.size)
-  claim true_score(a, b) <= 100 * a.count(may_be_shared) / a.size
+  claim true_score(a, b) <= 100 * a.count(may_be_shared) / max(a.size, b.size)
 
   kept_words_are_shared(a, b, a.size, b.size, may_be_shared)
 }

@@ -2,7 +2,7 @@
 import ./bands { Band }
 import ./likeness { Percent }
 import ./sentences { Words }
-import ./sketches
+import ./sketches { Sketch }
 
 // `source` is the matched sentence's position, in the order that they were seen.
 pub data Match { source: Size, score: Percent }
@@ -17,12 +17,14 @@ const rare_listings = 32
 // first with each such pattern stands in for the others, which can only beat it by their own words.
 pub type Seen {
   pub readonly sentences: List<Words>,
+  sketches: List<Sketch>,  // One for each sentence.
   stand_ins: List<Size>,  // For each sentence, the first with its pattern, which may be itself.
   patterns: Map<List<Text?>, Size>,  // A pattern has none in place of each rare word.
   holders: Index,  // Each stand-in, under all its words.
   variants: Index,  // Each other sentence, under the words where it differs from its stand-in.
 }
-  claim @stand_ins.size == @sentences.size
+  claim @stand_ins.size == @sentences.size and @sketches.size == @sentences.size
+  claim every position, sketch in @sketches { sketch.is_of(@sentences[position]) }
   claim every position, first in @stand_ins { first <= position and @stand_ins[first] == first }
   claim every pattern, first in @patterns {
     @stand_ins.get(first) == first and @sentences[first].size == pattern.size
@@ -63,7 +65,14 @@ spec fn is_in_order(index: Index, limit: Int) -> Bool {
 }
 
 pub fn Seen.new() -> Seen {
-  Seen { sentences: [], stand_ins: [], patterns: Map(), holders: Map(), variants: Map() }
+  Seen {
+    sentences: [],
+    sketches: [],
+    stand_ins: [],
+    patterns: Map(),
+    holders: Map(),
+    variants: Map(),
+  }
 }
 
 pub fn Seen.add(edit self, words: Words) {
@@ -90,6 +99,7 @@ pub fn Seen.add(edit self, words: Words) {
   }
 
   @sentences.push(words)
+  @sketches.push(Sketch(words))
 }
 
 fn Seen.is_rare(self, word: Text) -> Bool {
@@ -157,7 +167,8 @@ pub fn Seen.closest(self, words: Words) -> Match? {
   claim is_closest(@sentences, words, result)
 
   vocabulary = Set.of(words)
-  var best = @closest_stand_in(words, vocabulary)
+  sketch = Sketch(words)
+  var best = @closest_stand_in(words, vocabulary, sketch)
   rivals = @variants_with_any(words)
   for at, source in rivals {
     invariant is_earned(@sentences, words, best)
@@ -166,7 +177,7 @@ pub fn Seen.closest(self, words: Words) -> Match? {
       if first == other { yields_to(@sentences, words, other, best) }
     }
 
-    best = @challenge(best, source, words, vocabulary)
+    if @may_beat(best, source, words, sketch) { best = @challenge(best, source, words, vocabulary) }
   }
 
   // Any other sentence scores no more than its stand-in, which came before it.
@@ -203,8 +214,9 @@ fn Seen.variants_with_any(self, words: Words) -> List<Size> {
   found.keys()
 }
 
-fn Seen.closest_stand_in(self, words: Words, vocabulary: Set<Text>) -> Match? {
+fn Seen.closest_stand_in(self, words: Words, vocabulary: Set<Text>, sketch: Sketch) -> Match? {
   proved require every word in words { vocabulary.has(word) }
+  proved require sketch.is_of(words)
   claim is_earned(@sentences, words, result)
   claim every other, first in @stand_ins {
     if first == other { yields_to(@sentences, words, other, result) }
@@ -243,10 +255,10 @@ fn Seen.closest_stand_in(self, words: Words, vocabulary: Set<Text>) -> Match? {
         }
       }
 
-      invariant every done in 0..at { compared.has(holders[done]) }
+      invariant every done in 0..at { yields_to(@sentences, words, holders[done], best) }
 
       if not beats(source, ceiling, best) { break }
-      if compared.has(source) { continue }
+      if not @may_beat(best, source, words, sketch) or compared.has(source) { continue }
       compared.add(source)
       best = @challenge(best, source, words, vocabulary)
     }
@@ -261,6 +273,15 @@ fn Seen.closest_stand_in(self, words: Words, vocabulary: Set<Text>) -> Match? {
   }
 
   best
+}
+
+// If no word is rare, the index's lists are long, and nearly all that they hold have to lose here.
+inline fn Seen.may_beat(self, best: Match?, source: Size, words: Words, sketch: Sketch) -> Bool {
+  proved require source < @sentences.size and words.size > 0 and sketch.is_of(words)
+  claim result or yields_to(@sentences, words, source, best)
+
+  proof sketches.score_is_limited(words, @sentences[source], sketch, @sketches[source])
+  beats(source, sketch.ceiling(@sketches[source]), best)
 }
 
 // Returns the better of `best` and the sentence at `source`. Most long sentences lose on their

@@ -4,24 +4,76 @@ import fnv
 import splitmix
 import ./likeness
 
-// There's an empty word before the first, and after the last.
-fn word_at(words: [Text], at: Int) -> Str { words.get(at) else "" }
+// A set of hashes, as 256 bits. Each hash has one of them, which it may share with others.
+type Bits = [u64; 4]
 
-fn pair_hash(first: Str, second: Str) -> u64 {
-  splitmix.mix(fnv.hash_64(second, splitmix.mix(fnv.hash_64(first))))
+// A sentence's words and its pairs of words, in a form that takes nanoseconds to compare. It says
+// little about a line that has hundreds of them.
+pub type Sketch { size: Size, words: Bits, pairs: Bits }
+
+pub spec fn Sketch.is_of(self, words: [Text]) -> Bool {
+  @size == words.size
+    and @words == bits_of(words.map(word_hash))
+    and @pairs == bits_of(all_pairs(words))
 }
 
-spec fn are_pair_hashes(hashes: [u64], words: [Text]) -> Bool {
-  hashes.size == words.size + 1 and every at, hash in hashes {
-    hash == pair_hash(word_at(words, at - 1), word_at(words, at))
+pub fn Sketch.new(words: [Text]) -> Sketch {
+  claim result.is_of(words)
+
+  Sketch {
+    size: words.size,
+    words: to_bits(words.map(word_hash)),
+    pairs: to_bits(pair_hashes(words)),
   }
+}
+
+// Each word that the other sentence lacks costs an edit, and so does each second pair.
+pub fn Sketch.ceiling(self, other: Sketch) -> Int {
+  longest = max(@size, other.size)
+  by_words = longest - @size + lacking(@words, other.words)
+  ceiling(max(by_words, lacking(@pairs, other.pairs).ceil_div(2)), longest)
+}
+
+pub proof fn score_is_limited(a: [Text], b: [Text], own: Sketch, other: Sketch) {
+  require a.size > 0, own.is_of(a), other.is_of(b)
+  claim likeness.true_score(a, b) <= own.ceiling(other)
+
+  bits_have_their_hashes(b.map(word_hash))
+  lacking_bits_are_lacking_hashes(a.map(word_hash), other.words)
+  likeness.score_is_limited(a, b, word => has(other.words, word_hash(word)))
+  prove a.count(word => has(other.words, word_hash(word)))
+    <= a.size - lacking(own.words, other.words)
+
+  bits_have_their_hashes(all_pairs(b))
+  lacking_bits_are_lacking_hashes(all_pairs(a), other.pairs)
+  lacking_pairs_need_edits(a, b, hash => not has(other.pairs, hash))
+  spec edits = likeness.distance(a, b, a.size, b.size)
+  prove lacking(own.pairs, other.pairs).ceil_div(2) <= edits
+  prove likeness.true_score(a, b)
+    <= ceiling(lacking(own.pairs, other.pairs).ceil_div(2), max(a.size, b.size))
+  prove likeness.true_score(a, b)
+    <= 100 * (a.size - lacking(own.words, other.words)) / max(a.size, b.size)
+}
+
+fn word_hash(word: Str) -> u64 { splitmix.mix(fnv.hash_64(word)) }
+
+// The start and the end of a sentence count as words, whose hash is 0.
+spec fn hash_at(words: [Text], at: Int) -> u64 {
+  if 0 <= at < words.size { word_hash(words[at]) } else { 0 }
+}
+
+fn pair_hash(first: u64, second: u64) -> u64 { splitmix.mix(first *% 3 +% second) }
+
+spec fn all_pairs(words: [Text]) -> [u64] {
+  range_list(0, words.size + 1).map(at => pair_hash(hash_at(words, at - 1), hash_at(words, at)))
 }
 
 // A hash for each two words that are next to each other.
 fn pair_hashes(words: [Text]) -> List<u64> {
-  claim are_pair_hashes(result, words)
+  claim result == all_pairs(words)
 
-  List.filled_by(words.size + 1, at => pair_hash(word_at(words, at - 1), word_at(words, at)))
+  hashes = words.map(word_hash)
+  List.filled_by(words.size + 1, at => pair_hash(hashes.get(at - 1) else 0, hashes.get(at) else 0))
 }
 
 // Long texts share most of their words, but few of their pairs. An edit parts two pairs at most.
@@ -29,47 +81,102 @@ pub fn ceiling_by_pairs(a: [Text], b: [Text]) -> Int {
   require not a.is_empty()
   claim likeness.true_score(a, b) <= result
 
-  (own, others) = (pair_hashes(a), pair_hashes(b))
-  known = Set.of(others)
-  proof lacking_pairs_need_edits(a, b, own, others, hash => not known.has(hash))
-  ceiling(own.count(hash => not known.has(hash)).ceil_div(2), max(a.size, b.size))
+  known = Set.of(pair_hashes(b))
+  proof lacking_pairs_need_edits(a, b, hash => not known.has(hash))
+  ceiling(pair_hashes(a).count(hash => not known.has(hash)).ceil_div(2), max(a.size, b.size))
 }
 
 fn ceiling(edits: Int, longest: Size) -> Int { 100 * (longest - edits) / longest }
 
-proof fn lacking_pairs_need_edits(
-  a: [Text],
-  b: [Text],
-  own: [u64],
-  others: [u64],
-  is_lacking: fn(u64) -> Bool,
-) {
-  require are_pair_hashes(own, a), are_pair_hashes(others, b)
-  require every hash in others { not is_lacking(hash) }
-  claim own.count(is_lacking) <= 2 * likeness.distance(a, b, a.size, b.size)
+proof fn lacking_pairs_need_edits(a: [Text], b: [Text], is_lacking: fn(u64) -> Bool) {
+  require every hash in all_pairs(b) { not is_lacking(hash) }
+  claim all_pairs(a).count(is_lacking) <= 2 * likeness.distance(a, b, a.size, b.size)
 
-  an_edit_parts_two_pairs(a, b, own, others, is_lacking, a.size, b.size)
+  an_edit_parts_two_pairs(a, b, is_lacking, a.size, b.size)
 }
 
 // If the last words differ, their edit has yet to part its second pair.
 proof fn an_edit_parts_two_pairs(
   a: [Text],
   b: [Text],
-  own: [u64],
-  others: [u64],
   is_lacking: fn(u64) -> Bool,
   i: Int,
   j: Int,
 ) {
-  require are_pair_hashes(own, a), are_pair_hashes(others, b), 0 <= i <= a.size, 0 <= j <= b.size
-  require every hash in others { not is_lacking(hash) }
-  claim own[..i].count(is_lacking) + Int(word_at(a, i - 1) != word_at(b, j - 1))
+  require 0 <= i <= a.size, 0 <= j <= b.size
+  require every hash in all_pairs(b) { not is_lacking(hash) }
+  claim all_pairs(a)[..i].count(is_lacking) + Int(hash_at(a, i - 1) != hash_at(b, j - 1))
     <= 2 * likeness.distance(a, b, i, j)
   decreases i + j
 
   if i > 0 and j > 0 {
-    an_edit_parts_two_pairs(a, b, own, others, is_lacking, i - 1, j - 1)
-    an_edit_parts_two_pairs(a, b, own, others, is_lacking, i - 1, j)
-    an_edit_parts_two_pairs(a, b, own, others, is_lacking, i, j - 1)
+    an_edit_parts_two_pairs(a, b, is_lacking, i - 1, j - 1)
+    an_edit_parts_two_pairs(a, b, is_lacking, i - 1, j)
+    an_edit_parts_two_pairs(a, b, is_lacking, i, j - 1)
+    spec last = all_pairs(a)[i - 1]
+    prove all_pairs(a)[..i].count(is_lacking)
+      == all_pairs(a)[..i - 1].count(is_lacking) + Int(is_lacking(last))
+    prove if a[i - 1] == b[j - 1] and hash_at(a, i - 2) == hash_at(b, j - 2) {
+      last == all_pairs(b)[j - 1] and not is_lacking(last)
+    }
+  }
+}
+
+fn has(bits: Bits, hash: u64) -> Bool { (bits[hash >> 62] & bit(hash)) != 0 }
+
+fn bit(hash: u64) -> u64 { u64(1) << (hash & 63) }
+
+fn with_hash(bits: Bits, hash: u64) -> Bits {
+  var more = bits
+  more[hash >> 62] |= bit(hash)
+  more
+}
+
+spec fn bits_of(hashes: [u64]) -> Bits {
+  last = hashes.last() else return [0; 4]
+  with_hash(bits_of(hashes[..hashes.size - 1]), last)
+}
+
+fn to_bits(hashes: [u64]) -> Bits {
+  claim result == bits_of(hashes)
+
+  var bits: Bits = [0; 4]
+  for at, hash in hashes {
+    invariant bits == bits_of(hashes[..at])
+
+    bits = with_hash(bits, hash)
+  }
+
+  bits
+}
+
+// How many of a's bits b lacks.
+fn lacking(a: Bits, b: Bits) -> Int {
+  (a[0] & ~b[0]).count_ones()
+    + (a[1] & ~b[1]).count_ones()
+    + (a[2] & ~b[2]).count_ones()
+    + (a[3] & ~b[3]).count_ones()
+}
+
+proof fn one_bit_counts_once(a: u64, b: u64, hash: u64) {
+  claim ((a | bit(hash)) & ~b).count_ones()
+      <= (a & ~b).count_ones() + Int((b & bit(hash)) == 0) by {
+    cases hash & 63
+  }
+}
+
+proof fn bits_have_their_hashes(hashes: [u64]) {
+  claim every hash in hashes { has(bits_of(hashes), hash) }
+
+  if hashes.size > 0 { bits_have_their_hashes(hashes[..hashes.size - 1]) }
+}
+
+proof fn lacking_bits_are_lacking_hashes(hashes: [u64], other: Bits) {
+  claim lacking(bits_of(hashes), other) <= hashes.count(hash => not has(other, hash))
+
+  if hashes.last() is some(last) {
+    spec earlier = hashes[..hashes.size - 1]
+    lacking_bits_are_lacking_hashes(earlier, other)
+    one_bit_counts_once(bits_of(earlier)[last >> 62], other[last >> 62], last)
   }
 }

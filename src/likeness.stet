@@ -42,8 +42,8 @@ pub fn most_edits(longest: Size, lowest: Percent) -> Size { longest * (100 - low
 // The most that two sentences can score if no more than `shared` of their words can be kept.
 pub fn ceiling(shared: Size, longest: Size) -> Int { 100 * shared / longest }
 
-// True if `reach` is how many of a's words can be turned into `shift` more of b's by these edits.
-// It's below every start that b has if there's none.
+// A shift pairs a's first i words with b's first i + shift. Its reach is the largest i for which
+// those are within this many edits. If there's none, it's below every i that the shift has.
 spec fn is_reach(a: [Text], b: [Text], shift: Int, edits: Int, reach: Int) -> Bool {
   every i in max(0, -shift)..=min(a.size, b.size - shift) {
     (distance(a, b, i, i + shift) <= edits) == (i <= reach)
@@ -59,7 +59,7 @@ fn edit_distance(a: [Text], b: [Text], limit: Size) -> Int? {
   goal = b.size - a.size
   if goal.abs() > limit { return none }
 
-  // It has each shift's reach, with that of no shift in the middle.
+  // Each shift's reach is at `middle + shift`.
   middle = limit + 1
   var reaches = List.filled(2 * middle + 1, -1)
   for edits in 0..limit + 1 {
@@ -77,8 +77,6 @@ fn edit_distance(a: [Text], b: [Text], limit: Size) -> Int? {
     var below = reaches[middle + low - 1]
     spec before = reaches
     for shift in low..high + 1 {
-      invariant reaches.size == before.size and below == before[middle + shift - 1]
-
       // The reaches are overwritten in place, so they're new from `low` up to this shift.
       invariant every slot, reach in reaches {
         if low <= slot - middle < shift {
@@ -116,53 +114,13 @@ fn extended(
   proved require is_reach(a, b, shift + 1, edits - 1, above)
   claim is_reach(a, b, shift, edits, result)
 
+  // The edit inserts, replaces or deletes a word. Those that then match cost nothing.
+  edited = max(below, max(here, above) + 1)
   start = max(0, -shift)
   end = min(a.size, b.size - shift)
-  var reach = min(max(start, max(below, max(here, above) + 1)), end)
-  if end < start { return reach }
-  proof a_word_is_one_edit(a, b, reach, reach + shift)
-  while reach < end and a[reach] == b[reach + shift] {
-    invariant start <= reach <= end and distance(a, b, reach, reach + shift) <= edits
-    invariant reach == end or reach >= max(below, max(here, above) + 1)
-
-    reach += 1
-  }
-
-  prove if reach < end { distance(a, b, reach + 1, reach + 1 + shift) > edits }
-  prove every i in start..=end { (distance(a, b, i, i + shift) <= edits) == (i <= reach) } by {
-    if i <= reach {
-      more_words_save_no_edit(a, b, shift, i, reach)
-    } else {
-      more_words_save_no_edit(a, b, shift, reach + 1, i)
-    }
-  }
-
+  var reach = min(max(start, edited), end)
+  while reach < end and a[reach] == b[reach + shift] { reach += 1 }
   reach
-}
-
-// Leaving off either sentence's last word saves one edit at most, and costs one at most.
-proof fn a_word_is_one_edit(a: [Text], b: [Text], i: Int, j: Int) {
-  require 0 <= i <= a.size, 0 <= j <= b.size
-  claim if i > 0 { (distance(a, b, i, j) - distance(a, b, i - 1, j)).abs() <= 1 }
-  claim if j > 0 { (distance(a, b, i, j) - distance(a, b, i, j - 1)).abs() <= 1 }
-  decreases i + j
-
-  if i > 0 and j > 0 {
-    a_word_is_one_edit(a, b, i - 1, j)
-    a_word_is_one_edit(a, b, i, j - 1)
-  }
-}
-
-proof fn more_words_save_no_edit(a: [Text], b: [Text], shift: Int, fewer: Int, more: Int) {
-  require max(0, -shift) <= fewer <= more <= min(a.size, b.size - shift)
-  claim distance(a, b, fewer, fewer + shift) <= distance(a, b, more, more + shift)
-  decreases more
-
-  if fewer < more {
-    more_words_save_no_edit(a, b, shift, fewer, more - 1)
-    a_word_is_one_edit(a, b, more - 1, more + shift)
-    a_word_is_one_edit(a, b, more, more + shift - 1)
-  }
 }
 
 // Only a true repeat scores 100, and every repeat does.

@@ -323,7 +323,6 @@ proof fn lacking_words_lowers_score(words: [Text], sorted: [Text], tried: Int, o
 
   if every done in 0..tried { not other.has(sorted[done]) } {
     likeness.score_is_limited(words, other, word => other.has(word))
-    count_join(sorted[..tried], sorted[tried..], word => other.has(word))
     count_range(sorted[..tried], word => other.has(word))
   }
 }

@@ -27,7 +27,7 @@ pub fn Sketch.new(words: [Text]) -> Sketch {
   }
 }
 
-// Each word that the other sentence lacks costs an edit, and so does each second pair.
+// Each word that the other sentence lacks costs an edit, and each pair that it lacks half of one.
 pub fn Sketch.ceiling(self, other: Sketch) -> Int {
   longest = max(@size, other.size)
   by_words = longest - @size + lacking(@words, other.words)
@@ -47,8 +47,6 @@ pub proof fn score_is_limited(a: [Text], b: [Text], own: Sketch, other: Sketch) 
   bits_have_their_hashes(all_pairs(b))
   lacking_bits_are_lacking_hashes(all_pairs(a), other.pairs)
   lacking_pairs_need_edits(a, b, hash => not has(other.pairs, hash))
-  spec edits = likeness.distance(a, b, a.size, b.size)
-  prove lacking(own.pairs, other.pairs).ceil_div(2) <= edits
   prove likeness.true_score(a, b)
     <= ceiling(lacking(own.pairs, other.pairs).ceil_div(2), max(a.size, b.size))
   prove likeness.true_score(a, b)
@@ -114,8 +112,6 @@ proof fn an_edit_parts_two_pairs(
     an_edit_parts_two_pairs(a, b, is_lacking, i - 1, j)
     an_edit_parts_two_pairs(a, b, is_lacking, i, j - 1)
     spec last = all_pairs(a)[i - 1]
-    prove all_pairs(a)[..i].count(is_lacking)
-      == all_pairs(a)[..i - 1].count(is_lacking) + Int(is_lacking(last))
     prove if a[i - 1] == b[j - 1] and hash_at(a, i - 2) == hash_at(b, j - 2) {
       last == all_pairs(b)[j - 1] and not is_lacking(last)
     }
@@ -141,11 +137,7 @@ fn to_bits(hashes: [u64]) -> Bits {
   claim result == bits_of(hashes)
 
   var bits: Bits = [0; 4]
-  for at, hash in hashes {
-    invariant bits == bits_of(hashes[..at])
-
-    bits = with_hash(bits, hash)
-  }
+  for hash in hashes { bits = with_hash(bits, hash) }
 
   bits
 }
@@ -159,10 +151,7 @@ fn lacking(a: Bits, b: Bits) -> Int {
 }
 
 proof fn one_bit_counts_once(a: u64, b: u64, hash: u64) {
-  claim ((a | bit(hash)) & ~b).count_ones()
-      <= (a & ~b).count_ones() + Int((b & bit(hash)) == 0) by {
-    cases hash & 63
-  }
+  claim ((a | bit(hash)) & ~b).count_ones() <= (a & ~b).count_ones() + Int((b & bit(hash)) == 0)
 }
 
 proof fn bits_have_their_hashes(hashes: [u64]) {

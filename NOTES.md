@@ -9,12 +9,14 @@ None.
 3. Changing only formatting tags, or codes that stand for them, never changes the new word count,
    even inside bracketed prose, or between a sign and its number.
 4. A discount is earned by the closest sentence in the memory or earlier in the job, by word-level
-   edit distance.
+   edit distance, however long or alike the lines are. A tie goes to the first, with the memory
+   before the job.
 5. Every sentence that moved to a different rate is shown, beside the match that earned its discount.
 6. Both counts are priced by the old rate function.
 7. In the new count, a layout tag does just what a space would.
-8. XLIFF and TMX get the same counts and prices as plain files of their unlocked segments and usable
-   entries. So a locked segment isn't billed, and neither it nor an unusable entry earns a discount.
+8. XLIFF and TMX that aren't refused get the same counts and prices as plain files of their unlocked
+   segments and usable entries. So a locked segment isn't billed, and neither it nor an unusable
+   entry earns a discount.
 9. No target, note or suggested match is ever billed.
 10. Nothing that a DOCTYPE names is read.
 11. With `--split`, both counts get the same sentences, and the new count bills the same number of
@@ -46,7 +48,6 @@ None.
   other ends the outer tag's. So `<a title="x <y z">` is a tag, and `<ph text="<a href=">` never ends.
 - The new score is the share of the longer sentence's words that need no edit, rounded down to a
   whole percent. Swapping two words is two edits.
-- Of matches with the same score, the first is shown, and the memory comes before the job.
 - A line with no billable words, such as a lone tag, matches nothing in the new count.
 - The rate has at most six decimal places. Only the total price is rounded, with half a cent going up.
 
@@ -80,4 +81,6 @@ None.
   a line break.
 - An empty language is the same as none. A `tuv` with no `xml:lang` goes by its `lang`, as in old
   TMX.
+- Any two `tuv`s of an entry can save a memory from being refused for its target language, even if
+  the one in the source language isn't the entry's first.
 - If any language will do as the target, so will a second `tuv` in the source language, or in none.

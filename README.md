@@ -53,9 +53,28 @@ It exits with 2 for a wrong or repeated option, a plain file that isn't UTF-8, X
 misnamed or refused, or a failed read or write. It exits with 1 if the price is too large to hold or
 the old module's count is refused.
 
-A job of 10,000 sentences against 100,000 takes 10 to 25 seconds, in any format, and with or without
-`--split`. A long job whose lines are all made from the same few words is slower: 50,000 such lines
-take about 25 seconds.
+## How long it takes
+These times were measured on one core, and may double on a slower or busy machine. Prose takes about
+as long in any format, and with or without `--split`.
+
+| Lines | 10,000 against a memory of 100,000 | 50,000 with no memory |
+|-|-|-|
+| Sentences of prose | 9 s | 2 s |
+| Nutrition lines, each with 6 numbers from 0 to 59 | 11 s | 7 s |
+| Table rows, each of 8 numbers from 0 to 99 | 5 s | 3 s |
+
+Without `--split`, a book of 30 lines of 10,000 words takes under a second, and so do 200 near copies
+of a 1,600-word line.
+
+**Some jobs are still slow.** Their lines are alike enough that many pairs have to be compared word
+by word, so twice as many lines take four times as long.
+- Lines with more numbers, and no label to tell one from another. For 10,000 against 100,000, it's
+  27 s if each has 8 measurements such as `12 mm`, and 42 s if each has 12 fixed words and then 8
+  numbers. Rows of 24 numbers that are all 0 or 1 take 3 minutes or more.
+- Long lines that are nearly close enough to match, or that match with many edits. 5,000 paragraphs
+  of 120 words, which all begin with the same 72, take 30 s. 100 drafts of a 10,000-word line, which
+  differ in a fifth of their words, take a minute.
+- Thousands of long lines, even unlike ones. 2,000 lines of 500 words take 11 s.
 
 ## Cutting paragraphs into sentences
 With `--split`, every line, segment and entry, in the job and in the memory, is cut into sentences.
@@ -154,7 +173,8 @@ lines and words end, what counts as a letter or a number, and which spellings ar
 - **Repeats.** A discount comes only from the memory or an earlier sentence of the job. A sentence
   with words is in the 100% band if, and only if, one of those has the same words in the same order.
 - **Matches.** A sentence's match is the one of those with the best score by edit distance, and that
-  score decides the band. No match of 75% or more is missed.
+  score decides the band. No match of 75% or more is missed. A tie goes to the first, with the
+  memory before the job. That holds however long or alike the lines are.
 - **Tags in a line.** Adding or removing a well-formed formatting tag changes none of a line's words,
   and a well-formed layout tag gives the same words as a space. That holds even in the middle of a
   word, of another tag, or of text that begins like one. Nothing before a line's first `<` or after
@@ -178,9 +198,9 @@ lines and words end, what counts as a letter or a number, and which spellings ar
   locks is only tested, and so is leaving out targets, notes and suggested matches.
 - **Entries.** Of the entries that were found, just those that have a translation, with at least one
   word in the target language, can be matched. Each is matched by its first text in the source
-  language, under its own number. They're refused if, and only if, the source language is unknown or
-  they lack a language, as described above. Finding the entries is only tested. So are choosing the
-  two languages, and telling whether a text is in one of them.
+  language, under its own number. A memory that was read is refused for its languages in just the
+  cases that "XLIFF and TMX" lists. Finding the entries is only tested. So are choosing the two
+  languages, and telling whether a text is in one of them.
 - **Codes.** `<g>`, `</g>` and `<x/>` are well-formed formatting tags, and `<br/>` is a layout tag,
   so the rules for tags hold for them. Turning a segment's codes into those tags is only tested. So
   it's only tested that changing codes never changes the count.

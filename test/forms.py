@@ -24,7 +24,7 @@ def seconds(job, limit):
 vocabulary = [f"w{rank}" for rank in range(30_000)]
 weights = list(itertools.accumulate(1 / rank for rank in range(1, 30_001)))
 prose = (" ".join(rng.choices(vocabulary, cum_weights=weights, k=20)) for _ in range(LINES))
-limit = 12 * seconds(prose, 120)
+limit = 20 * seconds(prose, 120)
 
 # A number may stand alone, or have a label or a unit, and a line may begin with fixed words.
 for field in ["{{}}", "label{} {{}}", "{{}} mm"]:

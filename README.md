@@ -70,7 +70,7 @@ of a 1,600-word line.
 by word, so twice as many lines take four times as long.
 - Lines with more numbers, and no label to tell one from another. For 10,000 against 100,000, it's
   27 s if each has 8 measurements such as `12 mm`, and 42 s if each has 12 fixed words and then 8
-  numbers. Rows of 24 numbers that are all 0 or 1 take 3 minutes or more.
+  numbers. Rows of 24 numbers that are all 0 or 1 take minutes.
 - Long lines that are nearly close enough to match, or that match with many edits. 5,000 paragraphs
   of 120 words, which all begin with the same 72, take 30 s. 100 drafts of a 10,000-word line, which
   differ in a fifth of their words, take a minute.

@@ -193,6 +193,7 @@ pub fn Seen.closest(self, words: Words) -> Match? {
 // Gives each of them once, however many of the words it's listed under.
 fn Seen.variants_with_any(self, words: Words) -> List<Size> {
   claim every source in result { source < @sentences.size }
+  claim if words.is_empty() { result.is_empty() }
   claim every word in words {
     every source in 0..@sentences.size {
       if lists(@variants, word, source) { result.has(source) }

@@ -1,18 +1,33 @@
 // These run the real main, with the real Python module, on a simulated machine.
-import server/scenarios { CommandResult, run_command, write_file }
+import server/scenarios { CommandResult, run_command }
 import ./drafts { Drafts, Paragraphs }
 import ./plain_report
 import ./xml_drafts { Dialect, Encoding, Entries, Preambles, Units }
 
-fn with_files(memory: Str, job: Str, scene: fn()) {
-  scenarios.run(main, autostart: false, files: [("memory", memory), ("job", job)], scene)
+// Each file's name and content.
+type Files = List<(Str, [u8])>
+
+// Runs the command on a new machine that has just these files.
+fn recount(arguments: Str, files: Files) -> CommandResult {
+  var outcome = CommandResult {}
+  scenarios.run(main, autostart: false, files: files, () => outcome = run_command(arguments))
+  outcome
 }
 
-const dog_memory = "The dog bit the man.\n"
-const dog_job = "The man bit the dog.\nClose the <b>top</b> lid.\n\nClose the side lid.\nStop.\n"
+fn expect_refusal(outcome: CommandResult, mention: Str = "") {
+  expect outcome.exit_code == 2 and outcome.stdout == ""
+  expect outcome.stderr.starts_with("recount: ") and outcome.stderr.contains(mention)
+}
+
+// A report without the spaces that line up its columns.
+fn squeezed(printed: Str) -> Text {
+  printed.lines().map(line => line.words().list().join(" ") + "\n").join("")
+}
 
 test "both counts are priced, and the moved sentences are shown beside their matches"
     with scenarios {
+  job = "The man bit the dog.\nClose the <b>top</b> lid.\n\nClose the side lid.\nStop.\n"
+  memory = "The dog bit the man.\n"
   expected = """
     Match           Paid    Old    New  Change
     100%             25%      5      0      -5
@@ -44,35 +59,31 @@ test "both counts are priced, and the moved sentences are shown beside their mat
       new match  none
 
     """
-  with_files(dog_memory, dog_job, () => {
-    expect run_command("job --memory memory --rate 0.10") == CommandResult { stdout: expected }
-  })
+  outcome = recount("job --memory memory --rate 0.10", [("job", job), ("memory", memory)])
+  expect outcome == CommandResult { stdout: expected }
 }
 
 test "the report says what a plain version's does" (memory: Drafts, job: Drafts, rate_cents: u8)
     with scenarios {
-  with_files(plain_report.file_text(memory), plain_report.file_text(job), () => {
-    ran = run_command(
-      "job --memory memory --rate {rate_cents / 100}.{(rate_cents % 100).zero_pad(2)}"
-    )
-    expect ran.exit_code == 0 and ran.stderr == ""
-    expect squeezed(ran.stdout) == plain_report.report(memory, job, rate_cents)
-  })
+  rate = "{rate_cents / 100}.{(rate_cents % 100).zero_pad(2)}"
+  outcome = recount("job --memory memory --rate {rate}", [
+    ("job", plain_report.file_text(job)),
+    ("memory", plain_report.file_text(memory)),
+  ])
+  expect outcome.exit_code == 0 and outcome.stderr == ""
+  expect squeezed(outcome.stdout) == plain_report.report(memory, job, rate_cents)
 }
 
 test "with --split, the report says what a plain version's does" (
   memory: Paragraphs,
   job: Paragraphs,
 ) with scenarios {
-  with_files(plain_report.paragraphs_text(memory), plain_report.paragraphs_text(job), () => {
-    ran = run_command("job --memory memory --rate 0.13 --split")
-    expect ran.exit_code == 0 and ran.stderr == ""
-    expect squeezed(ran.stdout) == plain_report.split_report(memory, job, 13)
-  })
-}
-
-fn squeezed(printed: Str) -> Text {
-  printed.lines().map(line => line.words().list().join(" ") + "\n").join("")
+  outcome = recount("job --memory memory --rate 0.13 --split", [
+    ("job", plain_report.paragraphs_text(job)),
+    ("memory", plain_report.paragraphs_text(memory)),
+  ])
+  expect outcome.exit_code == 0 and outcome.stderr == ""
+  expect squeezed(outcome.stdout) == plain_report.split_report(memory, job, 13)
 }
 
 test "XLIFF and TMX get the report of plain files of their unlocked segments and usable entries" (
@@ -81,23 +92,25 @@ test "XLIFF and TMX get the report of plain files of their unlocked segments and
   dialect: Dialect,
   encodings: (Encoding, Encoding),
 ) with scenarios {
-  with_files(xml_drafts.plain_memory(memory), xml_drafts.plain_job(job), () => {
-    write_file("memory.tmx", encodings.0.encode(xml_drafts.tmx(memory)))
-    write_file("job.xlf", encodings.1.encode(xml_drafts.xliff(job, dialect)))
-    from_plain = run_command("job --memory memory --rate 0.125")
-    from_xml = run_command("job.xlf --memory memory.tmx --rate 0.125")
-    if not memory.is_empty() and memory.all(entry => entry.translation is :other_language) {
-      expect_refusal(from_xml, "--to")
-      return
-    }
+  from_plain = recount("job --memory memory --rate 0.125", [
+    ("job", xml_drafts.plain_job(job)),
+    ("memory", xml_drafts.plain_memory(memory)),
+  ])
+  from_xml = recount("job.xlf --memory memory.tmx --rate 0.125", [
+    ("job.xlf", encodings.1.encode(xml_drafts.xliff(job, dialect))),
+    ("memory.tmx", encodings.0.encode(xml_drafts.tmx(memory))),
+  ])
+  if not memory.is_empty() and memory.all(entry => entry.translation is :other_language) {
+    expect_refusal(from_xml, "--to")
+    return
+  }
 
-    expect from_xml.exit_code == 0 and from_xml.stderr == ""
-    expect squeezed(from_xml.stdout)
-      == squeezed(from_plain.stdout)
-        .replace("\nLine ", "\nSegment ")
-        .replace("job line", "job segment")
-        .replace("memory line", "memory entry")
-  })
+  expect from_xml.exit_code == 0 and from_xml.stderr == ""
+  expect squeezed(from_xml.stdout)
+    == squeezed(from_plain.stdout)
+      .replace("\nLine ", "\nSegment ")
+      .replace("job line", "job segment")
+      .replace("memory line", "memory entry")
 }
 
 test "whatever its name, XLIFF or TMX is read as that or refused, and never as plain text" (
@@ -108,85 +121,64 @@ test "whatever its name, XLIFF or TMX is read as that or refused, and never as p
   has_prefix: Bool,
   encoding: Encoding?,
 ) with scenarios {
-  with_files("", "w0 w1 w2 w3", () => {
-    for (option, root, ending, xml) in [
-      ("", "xliff", ".xlf", xml_drafts.xliff(job, dialect)),
-      ("job --from en --memory ", "tmx", ".tmx", xml_drafts.tmx(memory)),
-    ] {
-      text = preambles.map(preamble => preamble.text).join("")
-        + if has_prefix { xml_drafts.prefixed(xml, root) } else { xml }
-      bytes = (encoding else :utf8).encode(if encoding is none { "\u{feff}{text}" } else { text })
-      write_file("right{ending}", bytes)
-      right = run_command("{option}right{ending} --rate 1")
-      for name in ["a.mxliff", "a.TXLF", "a.xml", "a.txt", "a{ending}.bak", "unnamed"] {
-        write_file(name, bytes)
-        outcome = run_command("{option}{name} --rate 1")
-        if name is not "a.mxliff" | "a.TXLF" {
-          expect_refusal(outcome, name)
-          expect_refusal(outcome, "end in {ending}")
-        } else if root == "xliff" {
-          expect outcome.exit_code == right.exit_code and outcome.stdout == right.stdout
-        } else {
-          expect_refusal(outcome, "a memory can't be XLIFF")
-        }
+  for (option, root, ending, xml) in [
+    ("", "xliff", ".xlf", xml_drafts.xliff(job, dialect)),
+    ("job --from en --memory ", "tmx", ".tmx", xml_drafts.tmx(memory)),
+  ] {
+    text = preambles.map(preamble => preamble.text).join("")
+      + if has_prefix { xml_drafts.prefixed(xml, root) } else { xml }
+    bytes = (encoding else :utf8).encode(if encoding is none { "\u{feff}{text}" } else { text })
+    right = recount("{option}a{ending} --rate 1", [("job", "w0 w1 w2 w3"), ("a{ending}", bytes)])
+    for name in ["a.mxliff", "a.TXLF", "a.xml", "a.txt", "a{ending}.bak", "unnamed"] {
+      outcome = recount("{option}{name} --rate 1", [("job", "w0 w1 w2 w3"), (name, bytes)])
+      if name is not "a.mxliff" | "a.TXLF" {
+        expect_refusal(outcome, name)
+        expect_refusal(outcome, "end in {ending}")
+      } else if root == "xliff" {
+        expect outcome.exit_code == right.exit_code and outcome.stdout == right.stdout
+      } else {
+        expect_refusal(outcome, "a memory can't be XLIFF")
       }
     }
-  })
+  }
 }
 
 test "a sentence can't send escape codes to the terminal" with scenarios {
-  with_files("", "a\tb \u{1b}[2J\n".repeat(2), () => {
-    expect run_command("job --rate 1").stdout.count("a b \u{fffd}[2J\n") == 2
-  })
+  outcome = recount("job --rate 1", [("job", "a\tb \u{1b}[2J\n".repeat(2))])
+  expect outcome.stdout.count("a b \u{fffd}[2J\n") == 2
 }
 
 test "an empty job costs nothing, and needs no memory" with scenarios {
-  with_files("", "", () => {
-    ran = run_command("job --rate 0.10")
-    expect ran.exit_code == 0
-    expect ran.stdout.lines()[8].words().list() == ["Price", "0.00", "0.00", "0.00"]
-  })
+  outcome = recount("job --rate 0.10", [("job", "")])
+  expect outcome.exit_code == 0
+  expect outcome.stdout.lines()[8].words().list() == ["Price", "0.00", "0.00", "0.00"]
 }
 
 test "a bad rate or file is refused" with scenarios {
-  with_files("", dog_job, () => {
-    write_file("latin1", [0xa3])
-    for arguments in [
-      "job",
-      "job --rate=-0.1",
-      "job --rate free",
-      "job --rate 0.0000001",
-      "latin1 --rate 1",
-      "job --rate 1 --memory latin1",
-    ] {
-      ran = run_command(arguments)
-      expect ran.exit_code == 2 and ran.stdout == "" and ran.stderr.starts_with("recount: ")
-    }
+  files: Files = [("job", "Stop.\n"), ("latin1", [0xa3])]
+  for arguments in [
+    "job",
+    "job --rate=-0.1",
+    "job --rate free",
+    "job --rate 0.0000001",
+    "latin1 --rate 1",
+    "job --rate 1 --memory latin1",
+  ] {
+    expect_refusal(recount(arguments, files))
+  }
 
-    expect run_command("job --rate 1 --memory x")
-      == CommandResult { exit_code: 2, stderr: "recount: \"x\": no such file or folder\n" }
-  })
+  expect recount("job --rate 1 --memory x", files)
+    == CommandResult { exit_code: 2, stderr: "recount: \"x\": no such file or folder\n" }
 }
 
 test "a memory in UTF-16 is refused, even with no byte-order mark" with scenarios {
-  with_files("S\u{0}t\u{0}o\u{0}p\u{0}.\u{0}\n\u{0}", "Stop.\n", () => {
-    ran = run_command("job --rate 1 --memory memory")
-    expect ran.exit_code == 2 and ran.stdout == ""
-  })
+  memory = "S\u{0}t\u{0}o\u{0}p\u{0}.\u{0}\n\u{0}"
+  expect_refusal(recount("job --rate 1 --memory memory", [("job", "Stop.\n"), ("memory", memory)]))
 }
 
 test "a price that's too large is refused" with scenarios {
-  with_files("", "a ".repeat(20_000), () => {
-    expect run_command("job --rate 9000000000000")
-      == CommandResult { exit_code: 1, stderr: "recount: the price is too large to hold\n" }
-  })
-}
-
-fn expect_report(memory: Str?, job: Str, expected: Str) {
-  with_files(memory else "", job, () => {
-    files = if memory is none { "job" } else { "job --memory memory" }
-    expect run_command("{files} --rate 0.10") == CommandResult { stdout: expected }
-  })
+  expect recount("job --rate 9000000000000", [("job", "a ".repeat(20_000))])
+    == CommandResult { exit_code: 1, stderr: "recount: the price is too large to hold\n" }
 }
 
 test "each word of a list, or between line breaks, is paid for" with scenarios {
@@ -221,7 +213,8 @@ test "each word of a list, or between line breaks, is paid for" with scenarios {
       new match  none
 
     """
-  expect_report(none, job, expected)
+  outcome = recount("job --rate 0.10", [("job", job)])
+  expect outcome == CommandResult { stdout: expected }
 }
 
 test "only layout tags part words, in the job and in the memory" with scenarios {
@@ -267,7 +260,8 @@ test "only layout tags part words, in the job and in the memory" with scenarios 
     Sentences with the same rate and a different word count: 0
 
     """
-  expect_report(memory, job, expected)
+  outcome = recount("job --memory memory --rate 0.10", [("job", job), ("memory", memory)])
+  expect outcome == CommandResult { stdout: expected }
 }
 
 test "prose in angle brackets is paid for, even with a tag inside it" with scenarios {
@@ -308,7 +302,8 @@ test "prose in angle brackets is paid for, even with a tag inside it" with scena
       new match  none
 
     """
-  expect_report(none, job, expected)
+  outcome = recount("job --rate 0.10", [("job", job)])
+  expect outcome == CommandResult { stdout: expected }
 }
 
 test "a tag has nothing after its name, or else an equals sign" with scenarios {
@@ -353,7 +348,8 @@ test "a tag has nothing after its name, or else an equals sign" with scenarios {
       new match  none
 
     """
-  expect_report(memory, job, expected)
+  outcome = recount("job --memory memory --rate 0.10", [("job", job), ("memory", memory)])
+  expect outcome == CommandResult { stdout: expected }
 }
 
 test "a decimal point or an en dash changes an amount" with scenarios {
@@ -399,7 +395,8 @@ test "a decimal point or an en dash changes an amount" with scenarios {
     Sentences with the same rate and a different word count: 0
 
     """
-  expect_report(memory, job, expected)
+  outcome = recount("job --memory memory --rate 0.10", [("job", job), ("memory", memory)])
+  expect outcome == CommandResult { stdout: expected }
 }
 
 test "a sign is compared as part of the word before it" with scenarios {
@@ -452,7 +449,8 @@ test "a sign is compared as part of the word before it" with scenarios {
     Sentences with the same rate and a different word count: 0
 
     """
-  expect_report(memory, job, expected)
+  outcome = recount("job --memory memory --rate 0.10", [("job", job), ("memory", memory)])
+  expect outcome == CommandResult { stdout: expected }
 }
 
 test "a leading sign joins the first word, and signs alone aren't billed" with scenarios {
@@ -506,18 +504,8 @@ test "a leading sign joins the first word, and signs alone aren't billed" with s
     Sentences with the same rate and a different word count: 0
 
     """
-  expect_report(memory, job, expected)
-}
-
-fn ran(arguments: Str, files: [(Str, [u8])]) -> CommandResult {
-  var outcome = CommandResult {}
-  scenarios.run(main, autostart: false, files: files, () => outcome = run_command(arguments))
-  outcome
-}
-
-fn expect_refusal(outcome: CommandResult, mention: Str) {
-  expect outcome.exit_code == 2 and outcome.stdout == ""
-  expect outcome.stderr.starts_with("recount: ") and outcome.stderr.contains(mention)
+  outcome = recount("job --memory memory --rate 0.10", [("job", job), ("memory", memory)])
+  expect outcome == CommandResult { stdout: expected }
 }
 
 test "the end of a file's name gives its format, in any case" {
@@ -533,14 +521,11 @@ test "the end of a file's name gives its format, in any case" {
 
 test "a job that's named as TMX, or a memory as XLIFF, is refused" with scenarios {
   content = each("<xliff/>", "<tmx><header srclang='en'/></tmx>", "Stop.")
-  with_files("", "Stop.", () => {
-    write_file("a.tmx", content)
-    write_file("a.xlf", content)
-    expect run_command("a.tmx --rate 1")
-      == CommandResult { exit_code: 2, stderr: "recount: a.tmx: a job can't be TMX\n" }
-    expect run_command("job --memory a.xlf --rate 1")
-      == CommandResult { exit_code: 2, stderr: "recount: a.xlf: a memory can't be XLIFF\n" }
-  })
+  files: Files = [("job", "Stop."), ("a.tmx", content), ("a.xlf", content)]
+  expect recount("a.tmx --rate 1", files)
+    == CommandResult { exit_code: 2, stderr: "recount: a.tmx: a job can't be TMX\n" }
+  expect recount("job --memory a.xlf --rate 1", files)
+    == CommandResult { exit_code: 2, stderr: "recount: a.xlf: a memory can't be XLIFF\n" }
 }
 
 test "locked segments take numbers, and are neither billed nor matched" with scenarios {
@@ -590,8 +575,8 @@ test "locked segments take numbers, and are neither billed nor matched" with sce
     Sentences with the same rate and a different word count: 0
 
     """
-  expect ran("JOB.SDLXLIFF --rate 0.10", [("JOB.SDLXLIFF", job)])
-    == CommandResult { stdout: expected }
+  outcome = recount("JOB.SDLXLIFF --rate 0.10", [("JOB.SDLXLIFF", job)])
+  expect outcome == CommandResult { stdout: expected }
 }
 
 test "an XLIFF 2 job is matched with a plain memory" with scenarios {
@@ -648,10 +633,11 @@ test "an XLIFF 2 job is matched with a plain memory" with scenarios {
       new match  none
 
     """
-  expect ran("job.xliff --memory memory.txt --rate 0.10", [
+  outcome = recount("job.xliff --memory memory.txt --rate 0.10", [
     ("job.xliff", job),
     ("memory.txt", memory),
-  ]) == CommandResult { stdout: expected }
+  ])
+  expect outcome == CommandResult { stdout: expected }
 }
 
 test "an XLIFF job that's cut short is refused" with scenarios {
@@ -663,12 +649,12 @@ test "an XLIFF job that's cut short is refused" with scenarios {
     <trans-unit id="1"><source>Open the valve.</source></trans-unit>
 
     """
-  expect_refusal(ran("cut.xlf --rate 0.10", [("cut.xlf", job)]), "cut.xlf")
+  expect_refusal(recount("cut.xlf --rate 0.10", [("cut.xlf", job)]), "cut.xlf")
 }
 
 test "a job whose files disagree on a language is refused, even with no memory" with scenarios {
   job = "<xliff><file target-language='de'/><file target-language='fr'/></xliff>"
-  expect_refusal(ran("two.xlf --rate 1", [("two.xlf", job)]), "two.xlf")
+  expect_refusal(recount("two.xlf --rate 1", [("two.xlf", job)]), "two.xlf")
 }
 
 test "targets, notes and suggested matches aren't billed" with scenarios {
@@ -734,8 +720,9 @@ test "targets, notes and suggested matches aren't billed" with scenarios {
     Sentences with the same rate and a different word count: 0
 
     """
-  expect ran("job.xlf --memory memory.tmx --rate 0.12", [("job.xlf", job), ("memory.tmx", memory)])
-    == CommandResult { stdout: expected }
+  outcome =
+    recount("job.xlf --memory memory.tmx --rate 0.12", [("job.xlf", job), ("memory.tmx", memory)])
+  expect outcome == CommandResult { stdout: expected }
 }
 
 test "codes become tags, in the job and in the memory" with scenarios {
@@ -803,8 +790,9 @@ test "codes become tags, in the job and in the memory" with scenarios {
       new match  none
 
     """
-  expect ran("job.xlf --memory memory.tmx --rate 0.10", [("job.xlf", job), ("memory.tmx", memory)])
-    == CommandResult { stdout: expected }
+  outcome =
+    recount("job.xlf --memory memory.tmx --rate 0.10", [("job.xlf", job), ("memory.tmx", memory)])
+  expect outcome == CommandResult { stdout: expected }
 }
 
 test "options give the languages of a plain job" with scenarios {
@@ -858,10 +846,11 @@ test "options give the languages of a plain job" with scenarios {
     Sentences with the same rate and a different word count: 0
 
     """
-  expect ran("job.txt --memory memory.TMX --from en-US --to de --rate 0.10", [
+  outcome = recount("job.txt --memory memory.TMX --from en-US --to de --rate 0.10", [
     ("job.txt", job),
     ("memory.TMX", memory),
-  ]) == CommandResult { stdout: expected }
+  ])
+  expect outcome == CommandResult { stdout: expected }
 }
 
 test "the job's languages come before the memory's header" with scenarios {
@@ -912,8 +901,9 @@ test "the job's languages come before the memory's header" with scenarios {
     Sentences with the same rate and a different word count: 0
 
     """
-  expect ran("job.xlf --memory memory.tmx --rate 0.10", [("job.xlf", job), ("memory.tmx", memory)])
-    == CommandResult { stdout: expected }
+  outcome =
+    recount("job.xlf --memory memory.tmx --rate 0.10", [("job.xlf", job), ("memory.tmx", memory)])
+  expect outcome == CommandResult { stdout: expected }
 }
 
 test "a memory whose source language is unknown is refused" with scenarios {
@@ -933,10 +923,9 @@ test "a memory whose source language is unknown is refused" with scenarios {
     </tmx>
 
     """
-  expect_refusal(
-    ran("job.txt --memory memory.tmx --rate 0.10", [("job.txt", job), ("memory.tmx", memory)]),
-    "--from",
-  )
+  outcome =
+    recount("job.txt --memory memory.tmx --rate 0.10", [("job.txt", job), ("memory.tmx", memory)])
+  expect_refusal(outcome, "--from")
 }
 
 test "each option comes before the job's language, and only a TMX memory heeds it" with scenarios {
@@ -947,16 +936,14 @@ test "each option comes before the job's language, and only a TMX memory heeds i
       + "<tuv xml:lang='{target}'><seg>a</seg></tuv></tu>"
   })
 
-  with_files("Stop", "", () => {
-    write_file("job.xlf", job)
-    write_file("memory.tmx", "<tmx><body>{entries.join("")}</body></tmx>")
-    for at, options in ["--from= --to=", "--to fr", "--from nl", "--from NL-be --to fr"] {
-      printed = run_command("job.xlf --memory memory.tmx --rate 1 {options}").stdout
-      expect printed.contains("new match  100%  memory entry {at + 1}  Stop\n")
-      expect run_command("job.xlf --memory memory --rate 1 {options}").stdout
-        .contains("new match  100%  memory line 1  Stop\n")
-    }
-  })
+  memory = "<tmx><body>{entries.join("")}</body></tmx>"
+  files: Files = [("job.xlf", job), ("memory.tmx", memory), ("memory", "Stop")]
+  for at, options in ["--from= --to=", "--to fr", "--from nl", "--from NL-be --to fr"] {
+    expect recount("job.xlf --memory memory.tmx --rate 1 {options}", files).stdout
+      .contains("new match  100%  memory entry {at + 1}  Stop\n")
+    expect recount("job.xlf --memory memory --rate 1 {options}", files).stdout
+      .contains("new match  100%  memory line 1  Stop\n")
+  }
 }
 
 test "a memory that can't be used is named" with scenarios {
@@ -966,8 +953,8 @@ test "a memory that can't be used is named" with scenarios {
     "<tmx/>",
     "<tmx><header srclang='en'/><body><tu/></body></tmx>",
   )
-  files: List<(Str, [u8])> = [("job", "Stop."), ("old.tmx", memory)]
-  expect_refusal(ran("job --memory old.tmx --rate 1", files), "old.tmx")
+  files: Files = [("job", "Stop."), ("old.tmx", memory)]
+  expect_refusal(recount("job --memory old.tmx --rate 1", files), "old.tmx")
 }
 
 test "with --split, each sentence of a paragraph is matched by both counts" with scenarios {
@@ -1001,10 +988,11 @@ test "with --split, each sentence of a paragraph is matched by both counts" with
     Sentences with the same rate and a different word count: 0
 
     """
-  expect ran("job.txt --memory memory.txt --rate 0.10 --split", [
+  outcome = recount("job.txt --memory memory.txt --rate 0.10 --split", [
     ("job.txt", job),
     ("memory.txt", memory),
-  ]) == CommandResult { stdout: expected }
+  ])
+  expect outcome == CommandResult { stdout: expected }
 }
 
 test "without --split, a paragraph is one sentence" with scenarios {
@@ -1033,8 +1021,9 @@ test "without --split, a paragraph is one sentence" with scenarios {
     Sentences with the same rate and a different word count: 0
 
     """
-  expect ran("job.txt --memory memory.txt --rate 0.10", [("job.txt", job), ("memory.txt", memory)])
-    == CommandResult { stdout: expected }
+  outcome =
+    recount("job.txt --memory memory.txt --rate 0.10", [("job.txt", job), ("memory.txt", memory)])
+  expect outcome == CommandResult { stdout: expected }
 }
 
 test "a sentence can repeat an earlier one of its own line" with scenarios {
@@ -1076,8 +1065,8 @@ test "a sentence can repeat an earlier one of its own line" with scenarios {
     Sentences with the same rate and a different word count: 0
 
     """
-  expect ran("job.txt --split --rate 0.10", [("job.txt", job)])
-    == CommandResult { stdout: expected }
+  outcome = recount("job.txt --split --rate 0.10", [("job.txt", job)])
+  expect outcome == CommandResult { stdout: expected }
 }
 
 test "only a stop, spaces and an uppercase letter make a cut" with scenarios {
@@ -1126,8 +1115,8 @@ test "only a stop, spaces and an uppercase letter make a cut" with scenarios {
     Sentences with the same rate and a different word count: 0
 
     """
-  expect ran("job.txt --split --rate 0.10", [("job.txt", job)])
-    == CommandResult { stdout: expected }
+  outcome = recount("job.txt --split --rate 0.10", [("job.txt", job)])
+  expect outcome == CommandResult { stdout: expected }
 }
 
 test "the memory is cut too" with scenarios {
@@ -1161,10 +1150,11 @@ test "the memory is cut too" with scenarios {
     Sentences with the same rate and a different word count: 0
 
     """
-  expect ran("job.txt --memory memory.txt --split --rate 0.10", [
+  outcome = recount("job.txt --memory memory.txt --split --rate 0.10", [
     ("job.txt", job),
     ("memory.txt", memory),
-  ]) == CommandResult { stdout: expected }
+  ])
+  expect outcome == CommandResult { stdout: expected }
 }
 
 test "a segment is locked, and an entry usable, as a whole" with scenarios {
@@ -1209,14 +1199,15 @@ test "a segment is locked, and an entry usable, as a whole" with scenarios {
     Sentences with the same rate and a different word count: 0
 
     """
-  expect ran("job.xlf --memory memory.tmx --split --rate 0.10", [
+  outcome = recount("job.xlf --memory memory.tmx --split --rate 0.10", [
     ("job.xlf", job),
     ("memory.tmx", memory),
-  ]) == CommandResult { stdout: expected }
+  ])
+  expect outcome == CommandResult { stdout: expected }
 }
 
 test "--split takes no value" with scenarios {
-  expect_refusal(ran("job --rate 1 --split=yes", [("job", "Stop.")]), "--split")
+  expect_refusal(recount("job --rate 1 --split=yes", [("job", "Stop.")]), "--split")
 }
 
 test "with --split, codes and tags beside a stop change nothing in the new count" with scenarios {
@@ -1227,7 +1218,7 @@ test "with --split, codes and tags beside a stop change nothing in the new count
   )
   xml = "<xliff><file><trans-unit><source>{source}</source></trans-unit></file></xliff>"
   for name in ["job", "job.xlf"] {
-    printed = ran("{name} --rate 1 --split", [("job", line), ("job.xlf", xml)]).stdout
+    printed = recount("{name} --rate 1 --split", [("job", line), ("job.xlf", xml)]).stdout
     new_column = printed.lines()[1..9].map(row => row.words().list().reversed()[1])
     expect new_column == ["2", "0", "0", "0", "2", "4", "2.50", "2.50"]
   }
@@ -1276,10 +1267,11 @@ test "a job that ends in .mxliff is XLIFF" with scenarios {
     Sentences with the same rate and a different word count: 0
 
     """
-  expect ran("job.MXLIFF --memory memory.tmx --rate 0.10", [
+  outcome = recount("job.MXLIFF --memory memory.tmx --rate 0.10", [
     ("job.MXLIFF", job),
     ("memory.tmx", memory),
-  ]) == CommandResult { stdout: expected }
+  ])
+  expect outcome == CommandResult { stdout: expected }
 }
 
 test "XLIFF under another name is refused" with scenarios {
@@ -1294,7 +1286,7 @@ test "XLIFF under another name is refused" with scenarios {
     </body></file></xliff>
 
     """
-  expect_refusal(ran("job.xml --rate 0.10", [("job.xml", job)]), "job.xml")
+  expect_refusal(recount("job.xml --rate 0.10", [("job.xml", job)]), "job.xml")
 }
 
 test "TMX under another name is refused" with scenarios {
@@ -1315,10 +1307,9 @@ test "TMX under another name is refused" with scenarios {
     </body></tmx>
 
     """
-  expect_refusal(
-    ran("job.txlf --memory memory.xml --rate 0.10", [("job.txlf", job), ("memory.xml", memory)]),
-    "memory.xml",
-  )
+  outcome =
+    recount("job.txlf --memory memory.xml --rate 0.10", [("job.txlf", job), ("memory.xml", memory)])
+  expect_refusal(outcome, "memory.xml")
 }
 
 test "a plain file may begin with another tag, or mention a root later" with scenarios {
@@ -1352,10 +1343,11 @@ test "a plain file may begin with another tag, or mention a root later" with sce
     Sentences with the same rate and a different word count: 0
 
     """
-  expect ran("job.txt --memory memory.txt --rate 0.10 --split --split", [
+  outcome = recount("job.txt --memory memory.txt --rate 0.10 --split --split", [
     ("job.txt", job),
     ("memory.txt", memory),
-  ]) == CommandResult { stdout: expected }
+  ])
+  expect outcome == CommandResult { stdout: expected }
 }
 
 test "a memory with no entry in both of the job's languages is refused" with scenarios {
@@ -1377,55 +1369,50 @@ test "a memory with no entry in both of the job's languages is refused" with sce
     </body></tmx>
 
     """
-  expect_refusal(
-    ran("job.xlf --memory memory.tmx --rate 0.10", [("job.xlf", job), ("memory.tmx", memory)]),
-    "--to",
-  )
+  outcome =
+    recount("job.xlf --memory memory.tmx --rate 0.10", [("job.xlf", job), ("memory.tmx", memory)])
+  expect_refusal(outcome, "--to")
 }
 
 test "a memory with nothing in the language of --to is refused, and named" with scenarios {
   memory = "<tmx><header srclang='en'/><body><tu><tuv xml:lang='en'><seg>Stop.</seg></tuv>"
     + "<tuv xml:lang='de-DE'><seg>Halt.</seg></tuv></tu></body></tmx>"
-  outcome = ran("job --memory old.tmx --to ger --rate 1", [("job", "Stop."), ("old.tmx", memory)])
+  outcome =
+    recount("job --memory old.tmx --to ger --rate 1", [("job", "Stop."), ("old.tmx", memory)])
   expect_refusal(outcome, "old.tmx")
   expect_refusal(outcome, "--to")
 }
 
 test "a second memory or rate is refused" with scenarios {
   sentence = "Open the valve slowly.\n"
-  files: List<(Str, [u8])> = [
-    ("job.txt", sentence),
-    ("a.txt", sentence),
-    ("b.txt", "Close the lid.\n"),
-  ]
-  expect_refusal(ran("job.txt --memory a.txt --memory=b.txt --rate 0.10", files), "--memory")
-  expect_refusal(ran("job.txt --rate 0.10 --rate 0.10", files), "--rate")
+  files: Files = [("job.txt", sentence), ("a.txt", sentence), ("b.txt", "Close the lid.\n")]
+  expect_refusal(recount("job.txt --memory a.txt --memory=b.txt --rate 0.10", files), "--memory")
+  expect_refusal(recount("job.txt --rate 0.10 --rate 0.10", files), "--rate")
 }
 
 test "an option's value can't be given twice, however it's written, and --split can"
     with scenarios {
-  with_files("Stop. Go.", "Go. Stop.", () => {
-    once = "job --split --memory memory --rate 1 --from en --to de"
-    quoted = run_command(once)
-    expect quoted.exit_code == 0
-    expect run_command("--split {once} --split") == quoted
-    for (option, value) in [
-      ("--memory", "memory"),
-      ("--memory", "job"),
-      ("--rate", "1"),
-      ("--rate", "2"),
-      ("--from", "en"),
-      ("--from", "fr"),
-      ("--to", "de"),
-      ("--to", "fr"),
-    ] {
-      for again in ["{option} {value}", "{option}={value}"] {
-        expect_refusal(run_command("{again} {once}"), option)
-        expect_refusal(run_command("{once} {again}"), option)
-      }
+  files: Files = [("job", "Go. Stop."), ("memory", "Stop. Go.")]
+  once = "job --split --memory memory --rate 1 --from en --to de"
+  quoted = recount(once, files)
+  expect quoted.exit_code == 0
+  expect recount("--split {once} --split", files) == quoted
+  for (option, value) in [
+    ("--memory", "memory"),
+    ("--memory", "job"),
+    ("--rate", "1"),
+    ("--rate", "2"),
+    ("--from", "en"),
+    ("--from", "fr"),
+    ("--to", "de"),
+    ("--to", "fr"),
+  ] {
+    for again in ["{option} {value}", "{option}={value}"] {
+      expect_refusal(recount("{again} {once}", files), option)
+      expect_refusal(recount("{once} {again}", files), option)
     }
+  }
 
-    expect_refusal(run_command("{once} --to="), "--to")
-    expect_refusal(run_command("--from= {once}"), "--from")
-  })
+  expect_refusal(recount("{once} --to=", files), "--to")
+  expect_refusal(recount("--from= {once}", files), "--from")
 }

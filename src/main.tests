@@ -24,6 +24,40 @@ fn squeezed(printed: Str) -> Text {
   printed.lines().map(line => line.words().list().join(" ") + "\n").join("")
 }
 
+const xml_declaration = `<?xml version="1.0" encoding="UTF-8"?>` + "\n"
+const tmx_doctype = `<!DOCTYPE tmx SYSTEM "tmx14.dtd">` + "\n"
+
+// An XLIFF 1.2 file that holds these units.
+fn xliff_job(
+  units: Str,
+  source: Str = "en-US",
+  target: Str = "de-DE",
+  prolog: Str = xml_declaration,
+) -> Text {
+  """
+    {prolog}<xliff version="1.2" xmlns="urn:oasis:names:tc:xliff:document:1.2"><file
+      original="manual.html" datatype="html"
+      source-language="{source}" target-language="{target}"><body>
+    {units}
+    </body></file>
+    </xliff>
+
+    """
+}
+
+// A TMX file that holds these entries. `source` is the language that its header gives.
+fn tmx_memory(entries: Str, source: Str = "en", prolog: Str = xml_declaration) -> Text {
+  """
+    {prolog}<tmx version="1.4">
+    <header srclang="{source}" segtype="sentence" datatype="html"/>
+    <body>
+    {entries}
+    </body>
+    </tmx>
+
+    """
+}
+
 test "both counts are priced, and the moved sentences are shown beside their matches"
     with scenarios {
   job = "The man bit the dog.\nClose the <b>top</b> lid.\n\nClose the side lid.\nStop.\n"
@@ -529,11 +563,7 @@ test "a job that's named as TMX, or a memory as XLIFF, is refused" with scenario
 }
 
 test "locked segments take numbers, and are neither billed nor matched" with scenarios {
-  job = """
-    <?xml version="1.0" encoding="UTF-8"?>
-    <xliff version="1.2" xmlns="urn:oasis:names:tc:xliff:document:1.2">
-    <file original="manual.html" datatype="html"
-      source-language="en-US" target-language="de-DE"><body>
+  units = """
     <group translate="no">
     <trans-unit id="1"><source>Open the valve.</source></trans-unit>
     <trans-unit id="2" translate="yes">
@@ -545,9 +575,6 @@ test "locked segments take numbers, and are neither billed nor matched" with sce
     <trans-unit id="4"><source>Open the valve.</source></trans-unit>
     <trans-unit id="5" translate="no"><source>Close the lid.</source></trans-unit>
     <trans-unit id="6"><source>Close the lid!</source></trans-unit>
-    </body></file>
-    </xliff>
-
     """
   expected = """
     Match           Paid    Old   New  Change
@@ -575,6 +602,7 @@ test "locked segments take numbers, and are neither billed nor matched" with sce
     Sentences with the same rate and a different word count: 0
 
     """
+  job = xliff_job(units)
   outcome = recount("JOB.SDLXLIFF --rate 0.10", [("JOB.SDLXLIFF", job)])
   expect outcome == CommandResult { stdout: expected }
 }
@@ -641,14 +669,8 @@ test "an XLIFF 2 job is matched with a plain memory" with scenarios {
 }
 
 test "an XLIFF job that's cut short is refused" with scenarios {
-  job = """
-    <?xml version="1.0" encoding="UTF-8"?>
-    <xliff version="1.2" xmlns="urn:oasis:names:tc:xliff:document:1.2">
-    <file original="manual.html" datatype="html"
-      source-language="en-US" target-language="de-DE"><body>
-    <trans-unit id="1"><source>Open the valve.</source></trans-unit>
-
-    """
+  units = `<trans-unit id="1"><source>Open the valve.</source></trans-unit>`
+  job = xliff_job(units).cut_text("</body>").0
   expect_refusal(recount("cut.xlf --rate 0.10", [("cut.xlf", job)]), "cut.xlf")
 }
 
@@ -658,11 +680,7 @@ test "a job whose files disagree on a language is refused, even with no memory" 
 }
 
 test "targets, notes and suggested matches aren't billed" with scenarios {
-  job = """
-    <?xml version="1.0" encoding="UTF-8"?>
-    <xliff version="1.2" xmlns="urn:oasis:names:tc:xliff:document:1.2">
-    <file original="manual.html" datatype="html"
-      source-language="en-US" target-language="de-DE"><body>
+  units = """
     <trans-unit id="a">
       <source>Press <g id="1" ctype="bold">Start</g> to begin the cycle.</source>
       <target>Drücken Sie Start.</target>
@@ -673,16 +691,8 @@ test "targets, notes and suggested matches aren't billed" with scenarios {
       <target>Filter spülen.</target></alt-trans></trans-unit>
     <trans-unit id="c"><source>Rinse the filter in warm
         water once a month.</source></trans-unit>
-    </body></file>
-    </xliff>
-
     """
-  memory = """
-    <?xml version="1.0" encoding="UTF-8"?>
-    <!DOCTYPE tmx SYSTEM "tmx14.dtd">
-    <tmx version="1.4">
-    <header srclang="en-US" segtype="sentence" datatype="html"/>
-    <body>
+  entries = """
     <tu>
       <tuv xml:lang="en-US"><seg>Close the lid.</seg></tuv>
       <tuv xml:lang="de-DE"><seg>Deckel schließen.</seg></tuv></tu>
@@ -690,9 +700,6 @@ test "targets, notes and suggested matches aren't billed" with scenarios {
       <note>Checked by the client.</note>
       <tuv xml:lang="de-DE"><seg>Mit Start beginnt der Zyklus.</seg></tuv>
       <tuv xml:lang="EN-us"><seg>Press Start to begin the cycle.</seg></tuv></tu>
-    </body>
-    </tmx>
-
     """
   expected = """
     Match           Paid    Old    New  Change
@@ -720,17 +727,15 @@ test "targets, notes and suggested matches aren't billed" with scenarios {
     Sentences with the same rate and a different word count: 0
 
     """
+  job = xliff_job(units)
+  memory = tmx_memory(entries, source: "en-US", prolog: xml_declaration + tmx_doctype)
   outcome =
     recount("job.xlf --memory memory.tmx --rate 0.12", [("job.xlf", job), ("memory.tmx", memory)])
   expect outcome == CommandResult { stdout: expected }
 }
 
 test "codes become tags, in the job and in the memory" with scenarios {
-  job = """
-    <?xml version="1.0" encoding="UTF-8"?>
-    <xliff version="1.2" xmlns="urn:oasis:names:tc:xliff:document:1.2">
-    <file original="manual.html" datatype="html"
-      source-language="en-US" target-language="de-DE"><body>
+  units = """
     <trans-unit id="1">
       <source>Ask <bpt id="1">&lt;a href="rd.html"&gt;</bpt>R&amp;D<ept id="1">&lt;/a&gt;</ept> at the caf&#233;<!-- or the desk --><ph id="2">\{image: <sub>a cup of tea</sub>}</ph></source>
     </trans-unit>
@@ -740,24 +745,14 @@ test "codes become tags, in the job and in the memory" with scenarios {
     <trans-unit id="3">
       <source><![CDATA[Dear <b>Ann</b>, sign <your name> here]]></source>
     </trans-unit>
-    </body></file>
-    </xliff>
-
     """
-  memory = """
-    <?xml version="1.0" encoding="UTF-8"?>
-    <tmx version="1.4">
-    <header srclang="en" segtype="sentence" datatype="html"/>
-    <body>
+  entries = """
     <tu>
       <tuv xml:lang="en"><seg>Ask <hi>R&amp;D</hi> at the café</seg></tuv>
       <tuv xml:lang="de"><seg>Fragen Sie im Café</seg></tuv></tu>
     <tu>
       <tuv xml:lang="en"><seg>One<ph type="lb"/>two three</seg></tuv>
       <tuv xml:lang="de"><seg>Eins zwei drei</seg></tuv></tu>
-    </body>
-    </tmx>
-
     """
   expected = """
     Match           Paid    Old   New  Change
@@ -790,6 +785,8 @@ test "codes become tags, in the job and in the memory" with scenarios {
       new match  none
 
     """
+  job = xliff_job(units)
+  memory = tmx_memory(entries)
   outcome =
     recount("job.xlf --memory memory.tmx --rate 0.10", [("job.xlf", job), ("memory.tmx", memory)])
   expect outcome == CommandResult { stdout: expected }
@@ -803,11 +800,7 @@ test "options give the languages of a plain job" with scenarios {
     Rinse the filter.
 
     """
-  memory = """
-    <?xml version="1.0" encoding="UTF-8"?>
-    <tmx version="1.4">
-    <header srclang="*all*" segtype="sentence" datatype="html"/>
-    <body>
+  entries = """
     <tu>
       <tuv xml:lang="en-US"><seg>Open the valve.</seg></tuv>
       <tuv xml:lang="fr-FR"><seg>Ouvrez la vanne.</seg></tuv></tu>
@@ -821,9 +814,6 @@ test "options give the languages of a plain job" with scenarios {
       <tuv xml:lang="en"><seg>Rinse the <hi>filter</hi>.</seg></tuv>
       <tuv xml:lang="fr-FR"><seg>Rincez le filtre.</seg></tuv>
       <tuv xml:lang="de-AT"><seg>Filter spülen.</seg></tuv></tu>
-    </body>
-    </tmx>
-
     """
   expected = """
     Match           Paid    Old    New  Change
@@ -846,6 +836,7 @@ test "options give the languages of a plain job" with scenarios {
     Sentences with the same rate and a different word count: 0
 
     """
+  memory = tmx_memory(entries, source: "*all*")
   outcome = recount("job.txt --memory memory.TMX --from en-US --to de --rate 0.10", [
     ("job.txt", job),
     ("memory.TMX", memory),
@@ -854,21 +845,11 @@ test "options give the languages of a plain job" with scenarios {
 }
 
 test "the job's languages come before the memory's header" with scenarios {
-  job = """
-    <?xml version="1.0" encoding="UTF-8"?>
-    <xliff version="1.2" xmlns="urn:oasis:names:tc:xliff:document:1.2">
-    <file original="manual.html" datatype="html" source-language="de" target-language="fr"><body>
+  units = """
     <trans-unit id="1"><source>Ventil <g id="1">jetzt</g> öffnen.</source></trans-unit>
     <trans-unit id="2"><source>Deckel jetzt schließen.</source></trans-unit>
-    </body></file>
-    </xliff>
-
     """
-  memory = """
-    <?xml version="1.0" encoding="UTF-8"?>
-    <tmx version="1.4">
-    <header srclang="en-US" segtype="sentence" datatype="html"/>
-    <body>
+  entries = """
     <tu>
       <tuv xml:lang="en-US"><seg>Close the lid now.</seg></tuv>
       <tuv xml:lang="de-DE"><seg>Deckel jetzt schließen.</seg></tuv></tu>
@@ -876,9 +857,6 @@ test "the job's languages come before the memory's header" with scenarios {
       <tuv xml:lang="en-US"><seg>Open the valve now.</seg></tuv>
       <tuv xml:lang="de-DE"><seg>Ventil jetzt öffnen.</seg></tuv>
       <tuv xml:lang="fr-FR"><seg>Ouvrez la vanne.</seg></tuv></tu>
-    </body>
-    </tmx>
-
     """
   expected = """
     Match           Paid   Old   New  Change
@@ -901,6 +879,8 @@ test "the job's languages come before the memory's header" with scenarios {
     Sentences with the same rate and a different word count: 0
 
     """
+  job = xliff_job(units, source: "de", target: "fr")
+  memory = tmx_memory(entries, source: "en-US")
   outcome =
     recount("job.xlf --memory memory.tmx --rate 0.10", [("job.xlf", job), ("memory.tmx", memory)])
   expect outcome == CommandResult { stdout: expected }
@@ -911,18 +891,12 @@ test "a memory whose source language is unknown is refused" with scenarios {
     Open the valve.
 
     """
-  memory = """
-    <?xml version="1.0" encoding="UTF-8"?>
-    <tmx version="1.4">
-    <header srclang="*all*" segtype="sentence" datatype="html"/>
-    <body>
+  entries = """
     <tu>
       <tuv xml:lang="en-US"><seg>Open the valve.</seg></tuv>
       <tuv xml:lang="fr-FR"><seg>Ouvrez la vanne.</seg></tuv></tu>
-    </body>
-    </tmx>
-
     """
+  memory = tmx_memory(entries, source: "*all*")
   outcome =
     recount("job.txt --memory memory.tmx --rate 0.10", [("job.txt", job), ("memory.tmx", memory)])
   expect_refusal(outcome, "--from")
@@ -1158,20 +1132,14 @@ test "the memory is cut too" with scenarios {
 }
 
 test "a segment is locked, and an entry usable, as a whole" with scenarios {
-  job = """
-    <xliff version="1.2"><file source-language="en" target-language="de"><body>
+  units = """
     <trans-unit id="a" translate="no"><source>Drain the tank. Check the seal.</source></trans-unit>
     <trans-unit id="b"><source>Check the seal.
       Start the pump after the fan. Check the seal.</source><target>Eins. Zwei. Drei.</target></trans-unit>
-    </body></file></xliff>
-
     """
-  memory = """
-    <tmx version="1.4"><header srclang="en"/><body>
+  entries = """
     <tu><tuv xml:lang="en"><seg>Check the seal. Drain the tank.</seg></tuv><tuv xml:lang="fr"><seg>Vérifiez le joint. Videz la cuve.</seg></tuv></tu>
     <tu><tuv xml:lang="en"><seg>Stand back. Start the fan after the pump.</seg></tuv><tuv xml:lang="de"><seg>Zurücktreten und den Lüfter nach der Pumpe starten.</seg></tuv></tu>
-    </body></tmx>
-
     """
   expected = """
     Match           Paid   Old   New  Change
@@ -1199,6 +1167,8 @@ test "a segment is locked, and an entry usable, as a whole" with scenarios {
     Sentences with the same rate and a different word count: 0
 
     """
+  job = xliff_job(units, source: "en", target: "de")
+  memory = tmx_memory(entries)
   outcome = recount("job.xlf --memory memory.tmx --split --rate 0.10", [
     ("job.xlf", job),
     ("memory.tmx", memory),
@@ -1225,26 +1195,17 @@ test "with --split, codes and tags beside a stop change nothing in the new count
 }
 
 test "a job that ends in .mxliff is XLIFF" with scenarios {
-  job = """
-    <?xml version="1.0"?>
-    <xliff version="1.2" xmlns="urn:oasis:names:tc:xliff:document:1.2"><file
-      source-language="en" target-language="de-DE"
-      datatype="plaintext" original="a"><body>
+  units = """
     <trans-unit id="1"><source>Open the valve slowly.</source>
       <target>Ventil langsam öffnen.</target></trans-unit>
     <trans-unit id="2"><source>Open the valve slowly.</source>
       <target>Ventil langsam öffnen.</target></trans-unit>
-    </body></file></xliff>
-
     """
-  memory = """
-    <tmx version="1.4"><header srclang="en"/><body>
+  entries = """
     <tu><tuv xml:lang="en"><seg>Open the valve slowly.</seg></tuv>
       <tuv xml:lang="de-DE"><seg></seg></tuv></tu>
     <tu><tuv xml:lang="en"><seg>Open the valve slowly.</seg></tuv>
       <tuv xml:lang="fr"><seg>Ouvrez la vanne lentement.</seg></tuv></tu>
-    </body></tmx>
-
     """
   expected = """
     Match           Paid   Old   New  Change
@@ -1267,6 +1228,8 @@ test "a job that ends in .mxliff is XLIFF" with scenarios {
     Sentences with the same rate and a different word count: 0
 
     """
+  job = xliff_job(units, source: "en")
+  memory = tmx_memory(entries)
   outcome = recount("job.MXLIFF --memory memory.tmx --rate 0.10", [
     ("job.MXLIFF", job),
     ("memory.tmx", memory),
@@ -1275,38 +1238,22 @@ test "a job that ends in .mxliff is XLIFF" with scenarios {
 }
 
 test "XLIFF under another name is refused" with scenarios {
-  job = """
-    \u{feff}<?xml version="1.0"?>
-    <!-- exported -->
-    <xliff version="1.2" xmlns="urn:oasis:names:tc:xliff:document:1.2"><file
-      source-language="en" target-language="de-DE"
-      datatype="plaintext" original="a"><body>
+  units = """
     <trans-unit id="1"><source>Open the valve slowly.</source>
       <target>Ventil langsam öffnen.</target></trans-unit>
-    </body></file></xliff>
-
     """
+  job = xliff_job(units, source: "en", prolog: "\u{feff}{xml_declaration}<!-- exported -->\n")
   expect_refusal(recount("job.xml --rate 0.10", [("job.xml", job)]), "job.xml")
 }
 
 test "TMX under another name is refused" with scenarios {
-  job = """
-    <?xml version="1.0"?>
-    <xliff version="1.2" xmlns="urn:oasis:names:tc:xliff:document:1.2"><file
-      source-language="en" target-language="de-DE"
-      datatype="plaintext" original="a"><body>
+  units = """
     <trans-unit id="1"><source>Open the valve slowly.</source>
       <target>Ventil langsam öffnen.</target></trans-unit>
-    </body></file></xliff>
-
     """
-  memory = """
-    <!DOCTYPE tmx SYSTEM "tmx14.dtd">
-    <tmx version="1.4"><header srclang="en"/><body>
-    <tu><tuv xml:lang="en"><seg>Open the valve slowly.</seg></tuv></tu>
-    </body></tmx>
-
-    """
+  entries = `<tu><tuv xml:lang="en"><seg>Open the valve slowly.</seg></tuv></tu>`
+  job = xliff_job(units, source: "en")
+  memory = tmx_memory(entries, prolog: tmx_doctype)
   outcome =
     recount("job.txlf --memory memory.xml --rate 0.10", [("job.txlf", job), ("memory.xml", memory)])
   expect_refusal(outcome, "memory.xml")
@@ -1351,24 +1298,15 @@ test "a plain file may begin with another tag, or mention a root later" with sce
 }
 
 test "a memory with no entry in both of the job's languages is refused" with scenarios {
-  job = """
-    <?xml version="1.0"?>
-    <xliff version="1.2" xmlns="urn:oasis:names:tc:xliff:document:1.2"><file
-      source-language="en" target-language="zh-CN"
-      datatype="plaintext" original="a"><body>
-    <trans-unit id="1"><source>Open the valve slowly.</source></trans-unit>
-    </body></file></xliff>
-
-    """
-  memory = """
-    <tmx version="1.4"><header srclang="en"/><body>
+  units = `<trans-unit id="1"><source>Open the valve slowly.</source></trans-unit>`
+  entries = """
     <tu><tuv xml:lang="en"><seg>Open the valve slowly.</seg></tuv>
       <tuv xml:lang="zh-Hans-CN"><seg>慢慢打开阀门。</seg></tuv></tu>
     <tu><tuv xml:lang="fr"><seg>Ouvrez.</seg></tuv>
       <tuv xml:lang="zh-CN"><seg>打开。</seg></tuv></tu>
-    </body></tmx>
-
     """
+  job = xliff_job(units, source: "en", target: "zh-CN")
+  memory = tmx_memory(entries)
   outcome =
     recount("job.xlf --memory memory.tmx --rate 0.10", [("job.xlf", job), ("memory.tmx", memory)])
   expect_refusal(outcome, "--to")

@@ -1,20 +1,21 @@
-// These run the real main, with the real Python module, on a simulated machine.
+// What the tests in command/ share. They run the real main, with the real Python module, on a
+// simulated machine.
 import server/scenarios { CommandResult, run_command }
 import ./drafts { Drafts, Paragraphs }
 import ./plain_report
-import ./xml_drafts { Dialect, Encoding, Entries, Preambles, Units }
+import ./xml_drafts { Dialect, Encoding, Entries, Units }
 
 // Each file's name and content.
-type Files = List<(Str, [u8])>
+pub type Files = List<(Str, [u8])>
 
 // Runs the command on a new machine that has just these files.
-fn recount(arguments: Str, files: Files) -> CommandResult {
+pub fn recount(arguments: Str, files: Files) -> CommandResult {
   var outcome = CommandResult {}
   scenarios.run(main, autostart: false, files: files, () => outcome = run_command(arguments))
   outcome
 }
 
-fn expect_refusal(outcome: CommandResult, mention: Str = "") {
+pub fn expect_refusal(outcome: CommandResult, mention: Str = "") {
   expect outcome.exit_code == 2 and outcome.stdout == ""
   expect outcome.stderr.starts_with("recount: ") and outcome.stderr.contains(mention)
 }
@@ -24,11 +25,11 @@ fn squeezed(printed: Str) -> Text {
   printed.lines().map(line => line.words().list().join(" ") + "\n").join("")
 }
 
-const xml_declaration = `<?xml version="1.0" encoding="UTF-8"?>` + "\n"
-const tmx_doctype = `<!DOCTYPE tmx SYSTEM "tmx14.dtd">` + "\n"
+pub const xml_declaration = `<?xml version="1.0" encoding="UTF-8"?>` + "\n"
+pub const tmx_doctype = `<!DOCTYPE tmx SYSTEM "tmx14.dtd">` + "\n"
 
 // An XLIFF 1.2 file that holds these units.
-fn xliff_job(
+pub fn xliff_job(
   units: Str,
   source: Str = "en-US",
   target: Str = "de-DE",
@@ -46,7 +47,7 @@ fn xliff_job(
 }
 
 // A TMX file that holds these entries. `source` is the language that its header gives.
-fn tmx_memory(entries: Str, source: Str = "en", prolog: Str = xml_declaration) -> Text {
+pub fn tmx_memory(entries: Str, source: Str = "en", prolog: Str = xml_declaration) -> Text {
   """
     {prolog}<tmx version="1.4">
     <header srclang="{source}" segtype="sentence" datatype="html"/>
@@ -147,36 +148,6 @@ test "XLIFF and TMX get the report of plain files of their unlocked segments and
       .replace("memory line", "memory entry")
 }
 
-test "whatever its name, XLIFF or TMX is read as that or refused, and never as plain text" (
-  memory: Entries,
-  job: Units,
-  dialect: Dialect,
-  preambles: Preambles,
-  has_prefix: Bool,
-  encoding: Encoding?,
-) with scenarios {
-  for (option, root, ending, xml) in [
-    ("", "xliff", ".xlf", xml_drafts.xliff(job, dialect)),
-    ("job --from en --memory ", "tmx", ".tmx", xml_drafts.tmx(memory)),
-  ] {
-    text = preambles.map(preamble => preamble.text).join("")
-      + if has_prefix { xml_drafts.prefixed(xml, root) } else { xml }
-    bytes = (encoding else :utf8).encode(if encoding is none { "\u{feff}{text}" } else { text })
-    right = recount("{option}a{ending} --rate 1", [("job", "w0 w1 w2 w3"), ("a{ending}", bytes)])
-    for name in ["a.mxliff", "a.TXLF", "a.xml", "a.txt", "a{ending}.bak", "unnamed"] {
-      outcome = recount("{option}{name} --rate 1", [("job", "w0 w1 w2 w3"), (name, bytes)])
-      if name is not "a.mxliff" | "a.TXLF" {
-        expect_refusal(outcome, name)
-        expect_refusal(outcome, "end in {ending}")
-      } else if root == "xliff" {
-        expect outcome.exit_code == right.exit_code and outcome.stdout == right.stdout
-      } else {
-        expect_refusal(outcome, "a memory can't be XLIFF")
-      }
-    }
-  }
-}
-
 test "a sentence can't send escape codes to the terminal" with scenarios {
   outcome = recount("job --rate 1", [("job", "a\tb \u{1b}[2J\n".repeat(2))])
   expect outcome.stdout.count("a b \u{fffd}[2J\n") == 2
@@ -186,33 +157,6 @@ test "an empty job costs nothing, and needs no memory" with scenarios {
   outcome = recount("job --rate 0.10", [("job", "")])
   expect outcome.exit_code == 0
   expect outcome.stdout.lines()[8].words().list() == ["Price", "0.00", "0.00", "0.00"]
-}
-
-test "a bad rate or file is refused" with scenarios {
-  files: Files = [("job", "Stop.\n"), ("latin1", [0xa3])]
-  for arguments in [
-    "job",
-    "job --rate=-0.1",
-    "job --rate free",
-    "job --rate 0.0000001",
-    "latin1 --rate 1",
-    "job --rate 1 --memory latin1",
-  ] {
-    expect_refusal(recount(arguments, files))
-  }
-
-  expect recount("job --rate 1 --memory x", files)
-    == CommandResult { exit_code: 2, stderr: "recount: \"x\": no such file or folder\n" }
-}
-
-test "a memory in UTF-16 is refused, even with no byte-order mark" with scenarios {
-  memory = "S\u{0}t\u{0}o\u{0}p\u{0}.\u{0}\n\u{0}"
-  expect_refusal(recount("job --rate 1 --memory memory", [("job", "Stop.\n"), ("memory", memory)]))
-}
-
-test "a price that's too large is refused" with scenarios {
-  expect recount("job --rate 9000000000000", [("job", "a ".repeat(20_000))])
-    == CommandResult { exit_code: 1, stderr: "recount: the price is too large to hold\n" }
 }
 
 test "each word of a list, or between line breaks, is paid for" with scenarios {
@@ -553,15 +497,6 @@ test "the end of a file's name gives its format, in any case" {
   }
 }
 
-test "a job that's named as TMX, or a memory as XLIFF, is refused" with scenarios {
-  content = each("<xliff/>", "<tmx><header srclang='en'/></tmx>", "Stop.")
-  files: Files = [("job", "Stop."), ("a.tmx", content), ("a.xlf", content)]
-  expect recount("a.tmx --rate 1", files)
-    == CommandResult { exit_code: 2, stderr: "recount: a.tmx: a job can't be TMX\n" }
-  expect recount("job --memory a.xlf --rate 1", files)
-    == CommandResult { exit_code: 2, stderr: "recount: a.xlf: a memory can't be XLIFF\n" }
-}
-
 test "locked segments take numbers, and are neither billed nor matched" with scenarios {
   units = """
     <group translate="no">
@@ -666,17 +601,6 @@ test "an XLIFF 2 job is matched with a plain memory" with scenarios {
     ("memory.txt", memory),
   ])
   expect outcome == CommandResult { stdout: expected }
-}
-
-test "an XLIFF job that's cut short is refused" with scenarios {
-  units = `<trans-unit id="1"><source>Open the valve.</source></trans-unit>`
-  job = xliff_job(units).cut_text("</body>").0
-  expect_refusal(recount("cut.xlf --rate 0.10", [("cut.xlf", job)]), "cut.xlf")
-}
-
-test "a job whose files disagree on a language is refused, even with no memory" with scenarios {
-  job = "<xliff><file target-language='de'/><file target-language='fr'/></xliff>"
-  expect_refusal(recount("two.xlf --rate 1", [("two.xlf", job)]), "two.xlf")
 }
 
 test "targets, notes and suggested matches aren't billed" with scenarios {
@@ -886,22 +810,6 @@ test "the job's languages come before the memory's header" with scenarios {
   expect outcome == CommandResult { stdout: expected }
 }
 
-test "a memory whose source language is unknown is refused" with scenarios {
-  job = """
-    Open the valve.
-
-    """
-  entries = """
-    <tu>
-      <tuv xml:lang="en-US"><seg>Open the valve.</seg></tuv>
-      <tuv xml:lang="fr-FR"><seg>Ouvrez la vanne.</seg></tuv></tu>
-    """
-  memory = tmx_memory(entries, source: "*all*")
-  outcome =
-    recount("job.txt --memory memory.tmx --rate 0.10", [("job.txt", job), ("memory.tmx", memory)])
-  expect_refusal(outcome, "--from")
-}
-
 test "each option comes before the job's language, and only a TMX memory heeds it" with scenarios {
   job = "<xliff srcLang='en' trgLang='de'><file><unit><segment><source>Stop<x/></source>"
     + "</segment></unit></file></xliff>"
@@ -918,17 +826,6 @@ test "each option comes before the job's language, and only a TMX memory heeds i
     expect recount("job.xlf --memory memory --rate 1 {options}", files).stdout
       .contains("new match  100%  memory line 1  Stop\n")
   }
-}
-
-test "a memory that can't be used is named" with scenarios {
-  memory = each(
-    "<tmx><header srclang='en'/><body>",
-    "<xliff/>",
-    "<tmx/>",
-    "<tmx><header srclang='en'/><body><tu/></body></tmx>",
-  )
-  files: Files = [("job", "Stop."), ("old.tmx", memory)]
-  expect_refusal(recount("job --memory old.tmx --rate 1", files), "old.tmx")
 }
 
 test "with --split, each sentence of a paragraph is matched by both counts" with scenarios {
@@ -1176,10 +1073,6 @@ test "a segment is locked, and an entry usable, as a whole" with scenarios {
   expect outcome == CommandResult { stdout: expected }
 }
 
-test "--split takes no value" with scenarios {
-  expect_refusal(recount("job --rate 1 --split=yes", [("job", "Stop.")]), "--split")
-}
-
 test "with --split, codes and tags beside a stop change nothing in the new count" with scenarios {
   (source, line) = each(
     ("Stop now. Stop now.", "Stop now. Stop now."),
@@ -1237,28 +1130,6 @@ test "a job that ends in .mxliff is XLIFF" with scenarios {
   expect outcome == CommandResult { stdout: expected }
 }
 
-test "XLIFF under another name is refused" with scenarios {
-  units = """
-    <trans-unit id="1"><source>Open the valve slowly.</source>
-      <target>Ventil langsam öffnen.</target></trans-unit>
-    """
-  job = xliff_job(units, source: "en", prolog: "\u{feff}{xml_declaration}<!-- exported -->\n")
-  expect_refusal(recount("job.xml --rate 0.10", [("job.xml", job)]), "job.xml")
-}
-
-test "TMX under another name is refused" with scenarios {
-  units = """
-    <trans-unit id="1"><source>Open the valve slowly.</source>
-      <target>Ventil langsam öffnen.</target></trans-unit>
-    """
-  entries = `<tu><tuv xml:lang="en"><seg>Open the valve slowly.</seg></tuv></tu>`
-  job = xliff_job(units, source: "en")
-  memory = tmx_memory(entries, prolog: tmx_doctype)
-  outcome =
-    recount("job.txlf --memory memory.xml --rate 0.10", [("job.txlf", job), ("memory.xml", memory)])
-  expect_refusal(outcome, "memory.xml")
-}
-
 test "a plain file may begin with another tag, or mention a root later" with scenarios {
   job = """
     <xliff:g id="n">5</xliff:g> files were copied.
@@ -1295,62 +1166,4 @@ test "a plain file may begin with another tag, or mention a root later" with sce
     ("memory.txt", memory),
   ])
   expect outcome == CommandResult { stdout: expected }
-}
-
-test "a memory with no entry in both of the job's languages is refused" with scenarios {
-  units = `<trans-unit id="1"><source>Open the valve slowly.</source></trans-unit>`
-  entries = """
-    <tu><tuv xml:lang="en"><seg>Open the valve slowly.</seg></tuv>
-      <tuv xml:lang="zh-Hans-CN"><seg>慢慢打开阀门。</seg></tuv></tu>
-    <tu><tuv xml:lang="fr"><seg>Ouvrez.</seg></tuv>
-      <tuv xml:lang="zh-CN"><seg>打开。</seg></tuv></tu>
-    """
-  job = xliff_job(units, source: "en", target: "zh-CN")
-  memory = tmx_memory(entries)
-  outcome =
-    recount("job.xlf --memory memory.tmx --rate 0.10", [("job.xlf", job), ("memory.tmx", memory)])
-  expect_refusal(outcome, "--to")
-}
-
-test "a memory with nothing in the language of --to is refused, and named" with scenarios {
-  memory = "<tmx><header srclang='en'/><body><tu><tuv xml:lang='en'><seg>Stop.</seg></tuv>"
-    + "<tuv xml:lang='de-DE'><seg>Halt.</seg></tuv></tu></body></tmx>"
-  outcome =
-    recount("job --memory old.tmx --to ger --rate 1", [("job", "Stop."), ("old.tmx", memory)])
-  expect_refusal(outcome, "old.tmx")
-  expect_refusal(outcome, "--to")
-}
-
-test "a second memory or rate is refused" with scenarios {
-  sentence = "Open the valve slowly.\n"
-  files: Files = [("job.txt", sentence), ("a.txt", sentence), ("b.txt", "Close the lid.\n")]
-  expect_refusal(recount("job.txt --memory a.txt --memory=b.txt --rate 0.10", files), "--memory")
-  expect_refusal(recount("job.txt --rate 0.10 --rate 0.10", files), "--rate")
-}
-
-test "an option's value can't be given twice, however it's written, and --split can"
-    with scenarios {
-  files: Files = [("job", "Go. Stop."), ("memory", "Stop. Go.")]
-  once = "job --split --memory memory --rate 1 --from en --to de"
-  quoted = recount(once, files)
-  expect quoted.exit_code == 0
-  expect recount("--split {once} --split", files) == quoted
-  for (option, value) in [
-    ("--memory", "memory"),
-    ("--memory", "job"),
-    ("--rate", "1"),
-    ("--rate", "2"),
-    ("--from", "en"),
-    ("--from", "fr"),
-    ("--to", "de"),
-    ("--to", "fr"),
-  ] {
-    for again in ["{option} {value}", "{option}={value}"] {
-      expect_refusal(recount("{again} {once}", files), option)
-      expect_refusal(recount("{once} {again}", files), option)
-    }
-  }
-
-  expect_refusal(recount("{once} --to=", files), "--to")
-  expect_refusal(recount("--from= {once}", files), "--from")
 }

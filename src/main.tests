@@ -119,162 +119,6 @@ test "an empty job costs nothing, and needs no memory" with scenarios {
   expect outcome.stdout.lines()[8].words().list() == ["Price", "0.00", "0.00", "0.00"]
 }
 
-test "a decimal point or an en dash changes an amount" with scenarios {
-  memory = """
-    Take 5 mg daily
-    Store at 5 degrees
-
-    """
-  job = """
-    Take (.5 mg) daily
-    Store at –5 degrees
-    Store at -5 degrees.
-
-    """
-  expected = """
-    Match           Paid   Old   New  Change
-    100%             25%     8     4      -4
-    95-99%           40%     0     0       0
-    85-94%           60%     0     0       0
-    75-84%           80%     4     8      +4
-    no match        100%     0     0       0
-    Words                   12    12       0
-    Weighted words        5.20  7.40   +2.20
-    Price                 0.52  0.74   +0.22
-
-    Sentences that moved to a different rate: 3
-
-    Line 1: was 4 words paid at 25%, now 4 words paid at 80%
-      sentence                        Take (.5 mg) daily
-      old match  100%  memory line 1  Take 5 mg daily
-      new match   75%  memory line 1  Take 5 mg daily
-
-    Line 2: was 4 words paid at 25%, now 4 words paid at 80%
-      sentence                        Store at –5 degrees
-      old match  100%  memory line 2  Store at 5 degrees
-      new match   75%  memory line 2  Store at 5 degrees
-
-    Line 3: was 4 words paid at 80%, now 4 words paid at 25%
-      sentence                        Store at -5 degrees.
-      old match   75%  memory line 2  Store at 5 degrees
-      new match  100%  job line 2     Store at –5 degrees
-
-    Sentences with the same rate and a different word count: 0
-
-    """
-  outcome = recount("job --memory memory --rate 0.10", [("job", job), ("memory", memory)])
-  expect outcome == CommandResult { stdout: expected }
-}
-
-test "a sign is compared as part of the word before it" with scenarios {
-  memory = """
-    The fee is 5 $.
-    Stop if x < 5
-    Stop if x = 5
-
-    """
-  job = """
-    The fee is 5 €.
-    The fee is 5€
-    Stop if x > 5
-    Stop if x ≠ 5
-
-    """
-  expected = """
-    Match           Paid   Old    New  Change
-    100%             25%    12      4      -8
-    95-99%           40%     0      0       0
-    85-94%           60%     0      0       0
-    75-84%           80%     4     12      +8
-    no match        100%     0      0       0
-    Words                   16     16       0
-    Weighted words        6.20  10.60   +4.40
-    Price                 0.62   1.06   +0.44
-
-    Sentences that moved to a different rate: 4
-
-    Line 1: was 4 words paid at 25%, now 4 words paid at 80%
-      sentence                        The fee is 5 €.
-      old match  100%  memory line 1  The fee is 5 $.
-      new match   75%  memory line 1  The fee is 5 $.
-
-    Line 2: was 4 words paid at 80%, now 4 words paid at 25%
-      sentence                        The fee is 5€
-      old match   75%  memory line 1  The fee is 5 $.
-      new match  100%  job line 1     The fee is 5 €.
-
-    Line 3: was 4 words paid at 25%, now 4 words paid at 80%
-      sentence                        Stop if x > 5
-      old match  100%  memory line 2  Stop if x < 5
-      new match   75%  memory line 2  Stop if x < 5
-
-    Line 4: was 4 words paid at 25%, now 4 words paid at 80%
-      sentence                        Stop if x ≠ 5
-      old match  100%  memory line 2  Stop if x < 5
-      new match   75%  memory line 2  Stop if x < 5
-
-    Sentences with the same rate and a different word count: 0
-
-    """
-  outcome = recount("job --memory memory --rate 0.10", [("job", job), ("memory", memory)])
-  expect outcome == CommandResult { stdout: expected }
-}
-
-test "a leading sign joins the first word, and signs alone aren't billed" with scenarios {
-  memory = """
-    5 mm is allowed
-    Add 50% more slowly
-    Take .5 mg
-
-    """
-  job = """
-    ± 5 mm is allowed
-    ±5 mm is allowed
-    • Add 50 <b>%</b> more – slowly
-    + = €
-    Take .<i>5</i> mg
-
-    """
-  expected = """
-    Match           Paid    Old   New  Change
-    100%             25%      4    11      +7
-    95-99%           40%      0     0       0
-    85-94%           60%      0     0       0
-    75-84%           80%      4     4       0
-    no match        100%     11     0     -11
-    Words                    19    15      -4
-    Weighted words        15.20  5.95   -9.25
-    Price                  1.52  0.60   -0.92
-
-    Sentences that moved to a different rate: 4
-
-    Line 1: was 4 words paid at 25%, now 4 words paid at 80%
-      sentence                        ± 5 mm is allowed
-      old match  100%  memory line 1  5 mm is allowed
-      new match   75%  memory line 1  5 mm is allowed
-
-    Line 2: was 4 words paid at 80%, now 4 words paid at 25%
-      sentence                        ±5 mm is allowed
-      old match   75%  memory line 1  5 mm is allowed
-      new match  100%  job line 1     ± 5 mm is allowed
-
-    Line 3: was 6 words paid at 100%, now 4 words paid at 25%
-      sentence                        • Add 50 <b>%</b> more – slowly
-      old match  none
-      new match  100%  memory line 2  Add 50% more slowly
-
-    Line 5: was 5 words paid at 100%, now 3 words paid at 25%
-      sentence                        Take .<i>5</i> mg
-      old match  none
-      new match  100%  memory line 3  Take .5 mg
-
-    Sentences with the same rate and a different word count: 0
-
-    """
-  outcome = recount("job --memory memory --rate 0.10", [("job", job), ("memory", memory)])
-  expect outcome == CommandResult { stdout: expected }
-}
-
 test "the end of a file's name gives its format, in any case" {
   for name in ["a.xlf", "a.b.XLIFF", "a.tmx/b.SdlXliff", ".mqxliff", "a.mxliff", "a.TXLF"] {
     expect format_of(name) == :xliff

@@ -1,6 +1,5 @@
 // What the command refuses, and how it says so.
 import server/scenarios { CommandResult }
-import ../drafts
 import ../main {
   Files, expect_refusal, recount, tmx_doctype, tmx_memory, xliff_job, xml_declaration,
 }

@@ -1,6 +1,5 @@
 // Which files are XLIFF and TMX, and what's billed and matched in them.
 import server/scenarios { CommandResult }
-import ../drafts
 import ../main {
   expect_refusal, recount, squeezed, tmx_doctype, tmx_memory, xliff_job, xml_declaration,
 }

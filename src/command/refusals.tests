@@ -102,6 +102,11 @@ test "a job that's named as TMX, or a memory as XLIFF, is refused" with scenario
     == CommandResult { exit_code: 2, stderr: "recount: a.xlf: a memory can't be XLIFF\n" }
 }
 
+test "an empty TMX memory is refused as a job" with scenarios {
+  job = `<tmx version="1.4"><header srclang="en"/><body/></tmx>`
+  expect_refusal(recount("job.tmx --rate 0.10", [("job.tmx", job)]), "job.tmx")
+}
+
 test "XLIFF under another name is refused" with scenarios {
   units = """
     <trans-unit id="1"><source>Open the valve slowly.</source>
@@ -159,6 +164,17 @@ test "whatever its name, XLIFF or TMX is read as that or refused, and never as p
 test "a job whose files disagree on a language is refused, even with no memory" with scenarios {
   job = "<xliff><file target-language='de'/><file target-language='fr'/></xliff>"
   expect_refusal(recount("two.xlf --rate 1", [("two.xlf", job)]), "two.xlf")
+}
+
+test "a job whose files agree on just their source language is refused" with scenarios {
+  job = """
+    <xliff version="1.2">
+    <file source-language="en" target-language="de"><body/></file>
+    <file source-language="en" target-language="fr"><body/></file>
+    </xliff>
+
+    """
+  expect_refusal(recount("two.xlf --rate 0.10", [("two.xlf", job)]), "two.xlf")
 }
 
 test "a memory whose source language is unknown is refused" with scenarios {

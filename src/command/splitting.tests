@@ -249,6 +249,52 @@ test "a segment is locked, and an entry usable, as a whole" with scenarios {
   expect outcome == CommandResult { stdout: expected }
 }
 
+test "a cut is made beside a tag, and never inside one" with scenarios {
+  job = """
+    <b>Stop now.</b> <a title="No. Go">Stop</a> now.
+    <li>Close the lid.</li><li>Close the lid.</li>
+
+    """
+  expected = """
+    Match           Paid    Old   New  Change
+    100%             25%      0     5      +5
+    95-99%           40%      0     0       0
+    85-94%           60%      0     0       0
+    75-84%           80%      0     0       0
+    no match        100%     18     5     -13
+    Words                    18    10      -8
+    Weighted words        18.00  6.25  -11.75
+    Price                  1.80  0.63   -1.17
+
+    Sentences that moved to a different rate: 2
+
+    Line 1.2: was 4 words paid at 100%, now 2 words paid at 25%
+      sentence                       <a title="No. Go">Stop</a> now.
+      old match  none
+      new match  100%  job line 1.1  <b>Stop now.</b>
+
+    Line 2.2: was 5 words paid at 100%, now 3 words paid at 25%
+      sentence                       <li>Close the lid.</li>
+      old match  none
+      new match  100%  job line 2.1  <li>Close the lid.</li>
+
+    Sentences with the same rate and a different word count: 2
+
+    Line 1.1: was 4 words paid at 100%, now 2 words paid at 100%
+      sentence           <b>Stop now.</b>
+      old match  none
+      new match  none
+
+    Line 2.1: was 5 words paid at 100%, now 3 words paid at 100%
+      sentence           <li>Close the lid.</li>
+      old match  none
+      new match  none
+
+    """
+  outcome = recount("job.txt --rate 0.10 --split", [("job.txt", job)])
+  expect outcome == CommandResult { stdout: expected }
+}
+
 test "with --split, codes and tags beside a stop change nothing in the new count" with scenarios {
   (source, line) = each(
     ("Stop now. Stop now.", "Stop now. Stop now."),

@@ -157,3 +157,91 @@ test "a leading sign joins the first word, and signs alone aren't billed" with s
   outcome = recount("job --memory memory --rate 0.10", [("job", job), ("memory", memory)])
   expect outcome == CommandResult { stdout: expected }
 }
+
+test "case and invisible characters are ignored, however the lines end" with scenarios {
+  job = "\u{feff}Die Straße ist groß.\r\rDIE STRASSE IST GROSS!\r\n"
+    + "Close the con\u{ad}tainer.\n \nClose the container.\r"
+  expected = """
+    Match           Paid    Old   New  Change
+    100%             25%      0     7      +7
+    95-99%           40%      0     0       0
+    85-94%           60%      0     0       0
+    75-84%           80%      0     0       0
+    no match        100%     14     7      -7
+    Words                    14    14       0
+    Weighted words        14.00  8.75   -5.25
+    Price                  1.40  0.88   -0.52
+
+    Sentences that moved to a different rate: 2
+
+    Line 3: was 4 words paid at 100%, now 4 words paid at 25%
+      sentence                     DIE STRASSE IST GROSS!
+      old match  none
+      new match  100%  job line 1  Die Straße ist groß.
+
+    Line 6: was 3 words paid at 100%, now 3 words paid at 25%
+      sentence                     Close the container.
+      old match  none
+      new match  100%  job line 4  Close the con\u{ad}tainer.
+
+    Sentences with the same rate and a different word count: 0
+
+    """
+  outcome = recount("job.txt --rate 0.10", [("job.txt", job)])
+  expect outcome == CommandResult { stdout: expected }
+}
+
+test "a curly apostrophe changes a word, a unit's case doesn't, and &nbsp; parts none"
+    with scenarios {
+  job = """
+    <tmx file name> is missing.
+    Don’t open the <b>valve</b>.
+    Hello&nbsp;there <b>friend</b>
+    Set it to <b>5 mW</b>.
+
+    """
+  memory = """
+    Don't open the valve.
+    Set it to 5 MW.
+
+    """
+  expected = """
+    Match           Paid    Old    New  Change
+    100%             25%      0      5      +5
+    95-99%           40%      0      0       0
+    85-94%           60%      0      0       0
+    75-84%           80%      0      4      +4
+    no match        100%     20      7     -13
+    Words                    20     16      -4
+    Weighted words        20.00  11.45   -8.55
+    Price                  2.00   1.15   -0.85
+
+    Sentences that moved to a different rate: 2
+
+    Line 2: was 6 words paid at 100%, now 4 words paid at 80%
+      sentence                        Don’t open the <b>valve</b>.
+      old match  none
+      new match   75%  memory line 1  Don't open the valve.
+
+    Line 4: was 7 words paid at 100%, now 5 words paid at 25%
+      sentence                        Set it to <b>5 mW</b>.
+      old match  none
+      new match  100%  memory line 2  Set it to 5 MW.
+
+    Sentences with the same rate and a different word count: 2
+
+    Line 1: was 3 words paid at 100%, now 5 words paid at 100%
+      sentence           <tmx file name> is missing.
+      old match  none
+      new match  none
+
+    Line 3: was 4 words paid at 100%, now 2 words paid at 100%
+      sentence           Hello&nbsp;there <b>friend</b>
+      old match  none
+      new match  none
+
+    """
+  outcome =
+    recount("job.txt --memory memory.txt --rate 0.10", [("job.txt", job), ("memory.txt", memory)])
+  expect outcome == CommandResult { stdout: expected }
+}

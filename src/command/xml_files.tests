@@ -186,6 +186,69 @@ test "locked segments take numbers, and are neither billed nor matched" with sce
   expect outcome == CommandResult { stdout: expected }
 }
 
+test "an approved segment is billed, and an entry that copies its source earns a discount"
+    with scenarios {
+  job = """
+    <xliff version="1.2"><file source-language="en" target-language="de"><body>
+    <trans-unit id="1" approved="yes"><source>Open the <g id="1">valve</g>.</source><target state="final">Ventil öffnen.</target></trans-unit>
+    </body></file></xliff>
+
+    """
+  memory = """
+    <tmx version="1.1"><header srclang="en"/><body>
+    <tu><tuv lang="EN"><seg>Open the valve.</seg></tuv><tuv lang="DE"><seg>Open the valve.</seg></tuv></tu>
+    </body></tmx>
+
+    """
+  expected = """
+    Match           Paid   Old   New  Change
+    100%             25%     0     3      +3
+    95-99%           40%     0     0       0
+    85-94%           60%     0     0       0
+    75-84%           80%     0     0       0
+    no match        100%     5     0      -5
+    Words                    5     3      -2
+    Weighted words        5.00  0.75   -4.25
+    Price                 0.50  0.08   -0.42
+
+    Sentences that moved to a different rate: 1
+
+    Segment 1: was 5 words paid at 100%, now 3 words paid at 25%
+      sentence                         Open the <g>valve</g>.
+      old match  none
+      new match  100%  memory entry 1  Open the valve.
+
+    Sentences with the same rate and a different word count: 0
+
+    """
+  outcome =
+    recount("job.xlf --memory memory.tmx --rate 0.10", [("job.xlf", job), ("memory.tmx", memory)])
+  expect outcome == CommandResult { stdout: expected }
+}
+
+test "XLIFF with no segment costs nothing" with scenarios {
+  job =
+    `<xliff version="1.2"><file source-language="en" target-language="de"><body/></file></xliff>`
+  expected = """
+    Match           Paid   Old   New  Change
+    100%             25%     0     0       0
+    95-99%           40%     0     0       0
+    85-94%           60%     0     0       0
+    75-84%           80%     0     0       0
+    no match        100%     0     0       0
+    Words                    0     0       0
+    Weighted words        0.00  0.00    0.00
+    Price                 0.00  0.00    0.00
+
+    Sentences that moved to a different rate: 0
+
+    Sentences with the same rate and a different word count: 0
+
+    """
+  outcome = recount("job.xlf --rate 0.10", [("job.xlf", job)])
+  expect outcome == CommandResult { stdout: expected }
+}
+
 test "codes become tags, in the job and in the memory" with scenarios {
   units = """
     <trans-unit id="1">

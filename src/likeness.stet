@@ -33,14 +33,35 @@ pub fn score(a: [Text], b: [Text], lowest: Percent) -> Percent? {
 
   longest = max(a.size, b.size)
   edits = try edit_distance(a, b, most_edits(longest, lowest))
-  100 * (longest - edits) / longest
+  score_after(edits, longest)
 }
+
+// The score that this many edits leave, if the longer sentence has `longest` words.
+pub fn score_after(edits: Int, longest: Size) -> Int { 100 * (longest - edits) / longest }
 
 // The most edits that leave a score of `lowest`.
 pub fn most_edits(longest: Size, lowest: Percent) -> Size { longest * (100 - lowest) / 100 }
 
-// The most that two sentences can score if no more than `shared` of their words can be kept.
-pub fn ceiling(shared: Size, longest: Size) -> Int { 100 * shared / longest }
+// A ceiling is a number that two sentences' score can't be above, and that costs less to find.
+// Each word that one has more than the other costs an edit.
+pub fn ceiling_by_size(a: [Text], b: [Text]) -> Int {
+  require not a.is_empty()
+  claim true_score(a, b) <= result <= 100
+
+  longest = max(a.size, b.size)
+  score_after(longest - min(a.size, b.size), longest)
+}
+
+// Only those of b's words that a has too can be kept. `vocabulary` is the set of a's words.
+pub fn ceiling_by_words(a: [Text], b: [Text], vocabulary: Set<Text>) -> Int {
+  require not a.is_empty()
+  proved require every word in a { vocabulary.has(word) }
+  claim true_score(a, b) <= result
+
+  proof shared_words_limit_score(a, b, word => vocabulary.has(word))
+  longest = max(a.size, b.size)
+  score_after(longest - b.count(word => vocabulary.has(word)), longest)
+}
 
 // A shift pairs a's first i words with b's first i + shift. Its reach is the largest i for which
 // those are within this many edits. If there's none, it's below every i that the shift has.
@@ -138,7 +159,7 @@ proof fn no_edits_means_equal(a: [Text], b: [Text], size: Int) {
 }
 
 // Only words that both sentences have can be kept, and `may_be_shared` accepts all of those.
-pub proof fn score_is_limited(a: [Text], b: [Text], may_be_shared: fn(Text) -> Bool) {
+pub proof fn shared_words_limit_score(a: [Text], b: [Text], may_be_shared: fn(Text) -> Bool) {
   require a.size > 0,
     every word in a {
       if b.has(word) { may_be_shared(word) }

@@ -12,6 +12,10 @@ expect score(words("close the lid"), words("close the top lid"), 0) == 75
 expect score(words("close the top lid"), words("close the lid"), 0) == 75
 expect score(words("close the lid"), [], 0) == 0
 
+expect ceiling_by_size(words("a b c"), words("w x y z")) == 75
+expect ceiling_by_size(words("w x y z"), words("a b c")) == 75
+expect ceiling_by_words(words("a b c d"), words("d c b x y"), Set.of(words("a b c d"))) == 60
+
 test "one edit in a long sentence isn't rounded up to a repeat" {
   expect score(words("a ".repeat(300)), words("a ".repeat(301)), 0) == 99
 }

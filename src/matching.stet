@@ -30,14 +30,14 @@ pub type Seen {
     @stand_ins.get(first) == first and @sentences[first].size == pattern.size
   }
 
-  claim is_index(@holders, @sentences, @stand_ins) and is_in_order(@holders, @sentences.size)
+  claim has_holders(@holders, @sentences, @stand_ins) and is_in_order(@holders, @sentences.size)
   claim has_variants(@variants, @sentences, @stand_ins) and is_in_order(@variants, @sentences.size)
 
 spec fn lists(index: Index, word: Text, position: Int) -> Bool {
   index.get(word) is some(positions) and any listed in positions { listed == position }
 }
 
-spec fn is_index(holders: Index, indexed: [Words], stand_ins: [Size]) -> Bool {
+spec fn has_holders(holders: Index, indexed: [Words], stand_ins: [Size]) -> Bool {
   every position, words in indexed {
     if stand_ins.get(position) == position {
       every word in words { lists(holders, word, position) }
@@ -237,7 +237,7 @@ fn Seen.closest_stand_in(self, words: Words, vocabulary: Set<Text>, sketch: Sket
 
     // A sentence that hasn't come up yet lacks all the words that were tried, and each costs it an
     // edit. So the long lists of the common words are seldom read.
-    ceiling = likeness.ceiling(words.size - tried, words.size)
+    ceiling = likeness.score_after(tried, words.size)
     holders = @holders.get(word) else continue
     prove every other, first in @stand_ins {
       first != other
@@ -281,8 +281,8 @@ inline fn Seen.may_beat(self, best: Match?, source: Size, words: Words, sketch: 
   proved require source < @sentences.size and words.size > 0 and sketch.is_of(words)
   claim result or yields_to(@sentences, words, source, best)
 
-  proof sketches.score_is_limited(words, @sentences[source], sketch, @sketches[source])
-  beats(source, sketch.ceiling(@sketches[source]), best)
+  proof sketches.sketches_limit_score(words, @sentences[source], sketch, @sketches[source])
+  beats(source, sketches.ceiling_by_sketch(sketch, @sketches[source]), best)
 }
 
 // Returns the better of `best` and the sentence at `source`. Most long sentences lose on their
@@ -300,16 +300,13 @@ fn Seen.challenge(self, best: Match?, source: Size, words: Words, vocabulary: Se
   }
 
   other = @sentences[source]
-  proof likeness.score_is_limited(words, other, word => vocabulary.has(word))
   longest = max(words.size, other.size)
-  shortest = min(words.size, other.size)
-  if not beats(source, likeness.ceiling(shortest, longest), best) { return best }
+  if not beats(source, likeness.ceiling_by_size(words, other), best) { return best }
 
   // Looking a word up costs as much as a few steps of the edit distance.
   lowest = score_to_win(source, best)
   if likeness.most_edits(longest, lowest) > (8 * longest).isqrt() {
-    shared = other.count(word => vocabulary.has(word))
-    if not beats(source, likeness.ceiling(shared, longest), best) { return best }
+    if not beats(source, likeness.ceiling_by_words(words, other, vocabulary), best) { return best }
     if not beats(source, sketches.ceiling_by_pairs(words, other), best) { return best }
   }
 
@@ -323,7 +320,7 @@ proof fn lacking_words_lowers_score(words: [Text], sorted: [Text], tried: Int, o
     or likeness.true_score(words, other) <= 100 * (words.size - tried) / words.size
 
   if every done in 0..tried { not other.has(sorted[done]) } {
-    likeness.score_is_limited(words, other, word => other.has(word))
+    likeness.shared_words_limit_score(words, other, word => other.has(word))
     count_range(sorted[..tried], word => other.has(word))
   }
 }

@@ -28,19 +28,20 @@ pub fn Sketch.new(words: [Text]) -> Sketch {
 }
 
 // Each word that the other sentence lacks costs an edit, and each pair that it lacks half of one.
-pub fn Sketch.ceiling(self, other: Sketch) -> Int {
-  longest = max(@size, other.size)
-  by_words = longest - @size + lacking(@words, other.words)
-  ceiling(max(by_words, lacking(@pairs, other.pairs).ceil_div(2)), longest)
+pub fn ceiling_by_sketch(own: Sketch, other: Sketch) -> Int {
+  longest = max(own.size, other.size)
+  edits_by_words = longest - own.size + lacking(own.words, other.words)
+  edits_by_pairs = lacking(own.pairs, other.pairs).ceil_div(2)
+  likeness.score_after(max(edits_by_words, edits_by_pairs), longest)
 }
 
-pub proof fn score_is_limited(a: [Text], b: [Text], own: Sketch, other: Sketch) {
+pub proof fn sketches_limit_score(a: [Text], b: [Text], own: Sketch, other: Sketch) {
   require a.size > 0, own.is_of(a), other.is_of(b)
-  claim likeness.true_score(a, b) <= own.ceiling(other)
+  claim likeness.true_score(a, b) <= ceiling_by_sketch(own, other)
 
   bits_have_their_hashes(b.map(word_hash))
   lacking_bits_are_lacking_hashes(a.map(word_hash), other.words)
-  likeness.score_is_limited(a, b, word => has(other.words, word_hash(word)))
+  likeness.shared_words_limit_score(a, b, word => has(other.words, word_hash(word)))
   prove a.count(word => has(other.words, word_hash(word)))
     <= a.size - lacking(own.words, other.words)
 
@@ -48,7 +49,7 @@ pub proof fn score_is_limited(a: [Text], b: [Text], own: Sketch, other: Sketch) 
   lacking_bits_are_lacking_hashes(all_pairs(a), other.pairs)
   lacking_pairs_need_edits(a, b, hash => not has(other.pairs, hash))
   prove likeness.true_score(a, b)
-    <= ceiling(lacking(own.pairs, other.pairs).ceil_div(2), max(a.size, b.size))
+    <= likeness.score_after(lacking(own.pairs, other.pairs).ceil_div(2), max(a.size, b.size))
   prove likeness.true_score(a, b)
     <= 100 * (a.size - lacking(own.words, other.words)) / max(a.size, b.size)
 }
@@ -60,6 +61,7 @@ spec fn hash_at(words: [Text], at: Int) -> u64 {
   if 0 <= at < words.size { word_hash(words[at]) } else { 0 }
 }
 
+// The factor tells "a b" from "b a", which a plain sum wouldn't. It's odd so that no bit is lost.
 fn pair_hash(first: u64, second: u64) -> u64 { splitmix.mix(first *% 3 +% second) }
 
 spec fn all_pairs(words: [Text]) -> [u64] {
@@ -81,10 +83,9 @@ pub fn ceiling_by_pairs(a: [Text], b: [Text]) -> Int {
 
   known = Set.of(pair_hashes(b))
   proof lacking_pairs_need_edits(a, b, hash => not known.has(hash))
-  ceiling(pair_hashes(a).count(hash => not known.has(hash)).ceil_div(2), max(a.size, b.size))
+  edits = pair_hashes(a).count(hash => not known.has(hash)).ceil_div(2)
+  likeness.score_after(edits, max(a.size, b.size))
 }
-
-fn ceiling(edits: Int, longest: Size) -> Int { 100 * (longest - edits) / longest }
 
 proof fn lacking_pairs_need_edits(a: [Text], b: [Text], is_lacking: fn(u64) -> Bool) {
   require every hash in all_pairs(b) { not is_lacking(hash) }

@@ -6,7 +6,7 @@ expect ceiling_by_pairs(words("a b c d"), words("a b x c d")) == 80
 expect ceiling_by_pairs(words("a b c d"), words("d c b a")) == 25
 expect ceiling_by_pairs(words("1 23"), words("12 3")) == 0
 
-fn sketched(a: Str, b: Str) -> Int { Sketch(words(a)).ceiling(Sketch(words(b))) }
+fn sketched(a: Str, b: Str) -> Int { ceiling_by_sketch(Sketch(words(a)), Sketch(words(b))) }
 
 expect sketched("a b c d", "a b c d") == 100
 expect sketched("a b c d", "a b x c d") == 80

@@ -1,4 +1,21 @@
 // Finds the closest of the sentences that have been seen, without comparing with them all.
+//
+// A sentence is passed over once it's shown that it can't beat the best match so far. These are the
+// ways of showing that, in the order that a sentence meets them, with the jobs that each is for.
+// They only save time, and none changes which match is found.
+//
+// The indexes keep most sentences from coming up at all:
+// 1. Its stand-in scores as well (`closest`). This is for catalogs.
+// 2. It lacks the rarest words (`closest_stand_in`). This is for prose.
+//
+// One that does come up meets ceilings on its score, with the cheapest first:
+// 3. By its sketch (`passes_sketch`). This is for forms and tables, where no word is rare.
+// 4. By its size (`passes_ceilings`). This is for lines of unlike lengths.
+// 5. By its words (`passes_ceilings`). This is for long lines on different subjects.
+// 6. By its pairs of words (`passes_ceilings`). This is for chapters, which share most words.
+//
+// 7. Last, its edits are counted, but only while it can still win (`likeness.score`). This is for
+//    near copies of a long line, which pass every ceiling.
 import ./bands { Band }
 import ./likeness { Percent }
 import ./sentences { Words }
@@ -177,7 +194,9 @@ pub fn Seen.closest(self, words: Words) -> Match? {
       if first == other { yields_to(@sentences, words, other, best) }
     }
 
-    if @may_beat(best, source, words, sketch) { best = @challenge(best, source, words, vocabulary) }
+    if @passes_sketch(best, source, words, sketch) {
+      best = @challenge(best, source, words, vocabulary)
+    }
   }
 
   // Any other sentence scores no more than its stand-in, which came before it.
@@ -259,7 +278,7 @@ fn Seen.closest_stand_in(self, words: Words, vocabulary: Set<Text>, sketch: Sket
       invariant every done in 0..at { yields_to(@sentences, words, holders[done], best) }
 
       if not beats(source, ceiling, best) { break }
-      if not @may_beat(best, source, words, sketch) or compared.has(source) { continue }
+      if not @passes_sketch(best, source, words, sketch) or compared.has(source) { continue }
       compared.add(source)
       best = @challenge(best, source, words, vocabulary)
     }
@@ -277,7 +296,13 @@ fn Seen.closest_stand_in(self, words: Words, vocabulary: Set<Text>, sketch: Sket
 }
 
 // If no word is rare, the index's lists are long, and nearly all that they hold have to lose here.
-inline fn Seen.may_beat(self, best: Match?, source: Size, words: Words, sketch: Sketch) -> Bool {
+inline fn Seen.passes_sketch(
+  self,
+  best: Match?,
+  source: Size,
+  words: Words,
+  sketch: Sketch,
+) -> Bool {
   proved require source < @sentences.size and words.size > 0 and sketch.is_of(words)
   claim result or yields_to(@sentences, words, source, best)
 
@@ -285,9 +310,7 @@ inline fn Seen.may_beat(self, best: Match?, source: Size, words: Words, sketch: 
   beats(source, sketches.ceiling_by_sketch(sketch, @sketches[source]), best)
 }
 
-// Returns the better of `best` and the sentence at `source`. Most long sentences lose on their
-// length or on the words and pairs that they share, which cost much less to find than the edit
-// distance.
+// Returns the better of `best` and the sentence at `source`.
 fn Seen.challenge(self, best: Match?, source: Size, words: Words, vocabulary: Set<Text>) -> Match? {
   proved require source < @sentences.size and words.size > 0
   proved require every word in words { vocabulary.has(word) }
@@ -300,18 +323,33 @@ fn Seen.challenge(self, best: Match?, source: Size, words: Words, vocabulary: Se
   }
 
   other = @sentences[source]
-  longest = max(words.size, other.size)
-  if not beats(source, likeness.ceiling_by_size(words, other), best) { return best }
-
-  // Looking a word up costs as much as a few steps of the edit distance.
   lowest = score_to_win(source, best)
-  if likeness.most_edits(longest, lowest) > (8 * longest).isqrt() {
-    if not beats(source, likeness.ceiling_by_words(words, other, vocabulary), best) { return best }
-    if not beats(source, sketches.ceiling_by_pairs(words, other), best) { return best }
-  }
-
+  if not passes_ceilings(words, vocabulary, other, lowest) { return best }
   score = likeness.score(words, other, lowest) else return best
   Match { source, score }
+}
+
+// Returns false if a ceiling shows that `other` scores below `lowest`.
+fn passes_ceilings(words: Words, vocabulary: Set<Text>, other: Words, lowest: Int) -> Bool {
+  proved require words.size > 0 and lowest >= 0
+  proved require every word in words { vocabulary.has(word) }
+  claim if result { lowest <= 100 } else { likeness.true_score(words, other) < lowest }
+
+  if likeness.ceiling_by_size(words, other) < lowest { return false }
+  if is_quick_to_score(max(words.size, other.size), lowest) { return true }
+  likeness.ceiling_by_words(words, other, vocabulary) >= lowest
+    and sketches.ceiling_by_pairs(words, other) >= lowest
+}
+
+// Looking a word up in a set costs about as much as this many steps of the edit distance. Any
+// number would give the same matches.
+const steps_per_lookup = 8
+
+// True if counting the edits costs no more than the ceilings by words and pairs would. Those look
+// up each word, while the count's steps grow with the square of the edits that are allowed. So the
+// two break even where the edits are the square root of the lookups' cost.
+fn is_quick_to_score(longest: Size, lowest: Percent) -> Bool {
+  likeness.most_edits(longest, lowest) <= (steps_per_lookup * longest).isqrt()
 }
 
 proof fn lacking_words_lowers_score(words: [Text], sorted: [Text], tried: Int, other: [Text]) {

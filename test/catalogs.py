@@ -1,10 +1,7 @@
 #!/usr/bin/env python3
 """However a catalog's wording is revised, its recount takes about as long as if it hadn't been."""
 
-import os
-import subprocess
-import time
-from pathlib import Path
+from helpers import plain_files, seconds
 
 IN_STOCK = "Part {} is in stock at the main warehouse."
 ON_ORDER = "Part {} was put on order by our north branch."
@@ -21,20 +18,15 @@ REVISIONS = [
 def lines(templates, numbers):
     """Some parts are listed once, some a few times, and one very often."""
     parts = [(n, f"x{n // 9}", "unknown")[n % 3] for n in numbers]
-    return "".join(template.format(part) + "\n" for part in parts for template in templates)
+    return [template.format(part) for part in parts for template in templates]
 
 
-def seconds(old, new, limit):
-    Path("memory").write_text(lines([old, ON_ORDER], range(20_000)))
-    Path("job").write_text(lines([new], range(20_000, 35_000)))
-    command = [os.environ["PROGRAM"], "job", "--memory", "memory", "--rate", "0.1"]
-    start = time.monotonic()
-    subprocess.run(command, stdout=subprocess.DEVNULL, check=True, timeout=limit)
-    return time.monotonic() - start
+def editions(old, new):
+    return plain_files(lines([new], range(20_000, 35_000)), lines([old, ON_ORDER], range(20_000)))
 
 
-unrevised = seconds(IN_STOCK, IN_STOCK, 120)
+unrevised = seconds(editions(IN_STOCK, IN_STOCK))
 for revised in REVISIONS:
     for old, new in [(IN_STOCK, revised), (revised, IN_STOCK)]:
         print(f"{old} -> {new}", flush=True)
-        seconds(old, new, 8 * unrevised)
+        seconds(editions(old, new), 8 * unrevised)

@@ -1,20 +1,17 @@
 #!/usr/bin/env python3
 """Runs the built program on large XLIFF and TMX files whose new counts are known in advance."""
 
-import itertools
-import os
 import random
-import subprocess
 from pathlib import Path
 
+from helpers import new_totals, prose
 
-def new_totals(entries, files, encoding="utf-8"):
-    """Returns the new count's words in each band, from 100% down."""
-    Path("memory.tmx").write_text(f"<tmx><header/><body>{entries}</body></tmx>", encoding)
+
+def xml_files(files, entries, encoding="utf-8"):
+    """Writes a job and a memory, and returns the arguments that name them."""
     Path("job.xlf").write_text(f"<xliff>{files}</xliff>", encoding)
-    command = [os.environ["PROGRAM"], "job.xlf", "--memory", "memory.tmx", "--rate", "0.1"]
-    report = subprocess.check_output(command, text=True, timeout=120)
-    return [int(row.split()[-2]) for row in report.splitlines()[1:6]]
+    Path("memory.tmx").write_text(f"<tmx><header/><body>{entries}</body></tmx>", encoding)
+    return ["job.xlf", "--memory", "memory.tmx"]
 
 
 def file(units):
@@ -34,13 +31,11 @@ def entry(source, language):
 
 # The largest memory, in UTF-16. Each sentence of the job is an entry with one word in 20 changed.
 # A tenth of those entries aren't translated into German.
-rng = random.Random(1)
-vocabulary = [f"w{rank}" for rank in range(30_000)]
-weights = list(itertools.accumulate(1 / rank for rank in range(1, 30_001)))
-memory = [" ".join(rng.choices(vocabulary, cum_weights=weights, k=20)) for _ in range(100_000)]
+memory = prose(random.Random(1), 100_000)
 entries = "".join(entry(text, "de" if n % 100 else "fr") for n, text in enumerate(memory))
 job = [f"<g>new{n}</g> {text.partition(' ')[2]}" for n, text in enumerate(memory[::10])]
-assert new_totals(entries, file("".join(map(unit, job))), "utf-16") == [0, 180_000, 0, 0, 20_000]
+files = file("".join(map(unit, job)))
+assert new_totals(xml_files(files, entries, "utf-16")) == [0, 180_000, 0, 0, 20_000]
 
 
 def nested(name, content):
@@ -51,9 +46,9 @@ def nested(name, content):
 marks = "<seg-source>" + nested("g", '<mrk mtype="seg">three</mrk>') + "</seg-source>"
 units = nested("group", unit("one")) + unit(nested("mrk", "two") + nested("ph", "lost"))
 units += f"<trans-unit>{marks}</trans-unit>"
-assert new_totals(nested("my", ""), file(units)) == [0, 0, 0, 0, 3]
+assert new_totals(xml_files(file(units), nested("my", ""))) == [0, 0, 0, 0, 3]
 
 # Many attributes, many codes in a segment, and many files.
 attributes = " ".join(f'a{n}="1"' for n in range(50_000))
 files = file(unit("one<ph>&lt;br&gt;</ph>" * 100_000, attributes)) + file("") * 50_000
-assert new_totals("", files) == [0, 0, 0, 0, 100_000]
+assert new_totals(xml_files(files, "")) == [0, 0, 0, 0, 100_000]

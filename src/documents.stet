@@ -23,13 +23,29 @@ pub type Document {
 }
 
 pub fn decode(file: [u8]) -> Text {
-  text = if utf16_units(file) is some(units) {
-    if file.size % 2 == 0 { from_utf16(units) } else { none }
-  } else {
-    (copy file).into_text()
+  Decoded { text, is_damaged } = decode_leniently(file)
+  if is_damaged {
+    fail Problem { message: "it isn't UTF-8, or UTF-16 with a byte-order mark" }
   }
 
-  text else fail Problem { message: "it isn't UTF-8, or UTF-16 with a byte-order mark" }
+  text
+}
+
+// If the file is damaged, `text` has all that could be read of it.
+pub data Decoded { text: Text, is_damaged: Bool }
+
+// A file is UTF-16 if it has that byte-order mark, and otherwise UTF-8.
+pub fn decode_leniently(file: [u8]) -> Decoded {
+  if utf16_units(file) is some(units) {
+    text = Text.from_utf16(units)
+
+    // Half of a surrogate pair has been replaced, and so doesn't come back.
+    has_half_a_pair = text.contains("\u{fffd}") and text.to_utf16() != units
+    return Decoded { text, is_damaged: has_half_a_pair or file.size % 2 == 1 }
+  }
+
+  text = file.utf8() else return Decoded { text: file.utf8_lossy(), is_damaged: true }
+  Decoded { text, is_damaged: false }
 }
 
 // Returns none unless the file has UTF-16's byte-order mark.
@@ -42,20 +58,6 @@ fn utf16_units(file: [u8]) -> List<u16>? {
   }
 
   List.filled_by(file.size / 2, at => u16(file[2 * at + high]) * 256 + file[2 * at + 1 - high])
-}
-
-fn from_utf16(units: [u16]) -> Text? {
-  text = Text.from_utf16(units)
-
-  // Half of a surrogate pair has been replaced, and so doesn't come back.
-  if text.to_utf16() == units { text } else { none }
-}
-
-// The name of the element that a file begins with, without its prefix. The rest may be anything.
-pub fn apparent_root(file: [u8]) -> Text? {
-  text = if utf16_units(file) is some(units) { Text.from_utf16(units) } else { file.utf8_lossy() }
-  name = prolog.first_element(text) catch _ { return none }
-  split_name(name).1
 }
 
 // Starts at the root, which has to have this name.
@@ -75,7 +77,7 @@ pub fn Document.depth(self) -> Int { @open.size }
 
 // The name of the element that has just begun. It's empty for another format's, such as a tool's.
 pub fn Document.name(self) -> Str {
-  (prefix, name) = split_name(@open[@open.size - 1].name)
+  (prefix, name) = syntax.split_name(@open[@open.size - 1].name)
   is_own = @namespace(prefix) is some(found) and (found.is_empty() or found == @root_namespace)
   if is_own { name } else { "" }
 }
@@ -116,7 +118,7 @@ fn Document.read_to_root(edit self) {
   prolog.skip(edit @input)
   syntax.read_mark(edit @input, "<")
   @read_start_tag()
-  (prefix, _) = split_name(@open[0].name)
+  (prefix, _) = syntax.split_name(@open[0].name)
   @root_namespace = @namespace(prefix) else panic("a tag's prefix is checked as it's read")
 }
 
@@ -188,11 +190,8 @@ fn Document.close(edit self) -> Event {
   :close
 }
 
-// Returns a name's prefix, which may be empty, and the rest.
-fn split_name(name: Str) -> (Str, Str) {
-  if name.cut(':') is (prefix, some(rest)) { (prefix, rest) } else { ("", name) }
-}
-
 fn Document.namespace(self, prefix: Str) -> Str? { try (try @namespaces.get(prefix)).last() }
 
-fn Document.has_namespace(self, name: Str) -> Bool { @namespace(split_name(name).0) is not none }
+fn Document.has_namespace(self, name: Str) -> Bool {
+  @namespace(syntax.split_name(name).0) is not none
+}

@@ -27,6 +27,12 @@ test "any other encoding is refused, and so is damaged UTF-16" {
   expect children(concat(["<tmx>", [0xe9], "</tmx>"])) fails Problem { .. }
 }
 
+test "U+FFFD isn't damage if it's what the file says" {
+  for encoding in Encoding.all {
+    expect children(encoding.encode("<tmx>\u{fffd}</tmx>")) == []
+  }
+}
+
 test "XML that isn't well formed is refused, even in what's skipped" {
   for text in [
     "",
@@ -73,38 +79,6 @@ test "a file that's cut short anywhere is refused" {
 test "the root has to have the name that was promised" {
   expect children(each("<xliff/>", "<TMX/>", "<a><tmx/></a>")) fails Problem {
     message: "its root element isn't tmx",
-  }
-}
-
-test "a root is apparent from the start of its tag, whatever follows" {
-  start = each("<tmx>", "<tmx/>", "<tmx\n/>", "<a:tmx >", "<tmx a = 1", "<!--<a>--> <?xml?><tmx>")
-  expect apparent_root(concat([start, [0xe9, 0], "</a>"])) == "tmx"
-  expect apparent_root(concat([Encoding.utf16_big.encode(start), [0xd8, 0, 0]])) == "tmx"
-}
-
-test "no other text has xliff or tmx for its apparent root" {
-  for text in [
-    "",
-    "<tmx",
-    "<tmx/a>",
-    "<TMX>",
-    "<tmxs>",
-    "<tmx-1>",
-    "< tmx>",
-    "</tmx>",
-    "<1:tmx>",
-    "<a:b:tmx>",
-    "<a><tmx>",
-    "<tmx file name> is missing.",
-    `<xliff:g id="n">5</xliff:g>`,
-    "Export <tmx> first.",
-    "<!-- a --> Export\n<tmx>",
-    "<!-- <tmx>",
-    "<?a <tmx>",
-    "<!DOCTYPE a [<tmx>",
-    "<!DOCTYPE a '><tmx>",
-  ] {
-    expect apparent_root(text) is not some("xliff" | "tmx")
   }
 }
 

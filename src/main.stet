@@ -5,6 +5,7 @@ import system
 import ./comparison
 import ./cutting
 import ./documents
+import ./formats
 import ./languages { Languages }
 import ./old_module { Rate }
 import ./report
@@ -36,26 +37,16 @@ fn Options.languages(self, declared: Languages) -> Languages {
   }
 }
 
-type Format = plain | xliff | tmx
-
-fn format_of(name: Str) -> Format {
-  match name.lower_ascii().cut_last('.').1 {
-    some("xlf" | "xliff" | "sdlxliff" | "mqxliff" | "mxliff" | "txlf") => :xliff
-    some("tmx") => :tmx
-    else => :plain
-  }
-}
-
 data Refusal { file: Text, reason: Text }
 
 fn refusal(file: cli.File, reason: Str) -> Refusal { Refusal { file: file.text(), reason } }
 
 fn read_sentences(file: cli.File) -> List<Sentence> {
   bytes = io.read(file.path())
-  match documents.apparent_root(bytes) {
-    some("xliff") => fail refusal(file, "it's XLIFF, so its name has to end in .xlf")
-    some("tmx") => fail refusal(file, "it's TMX, so its name has to end in .tmx")
-    else => {}
+  match formats.by_content(bytes) {
+    :xliff => fail refusal(file, "it's XLIFF, so its name has to end in .xlf")
+    :tmx => fail refusal(file, "it's TMX, so its name has to end in .tmx")
+    :plain => {}
   }
 
   text = bytes.utf8() else fail io.error(file.path(), :not_utf8)
@@ -68,7 +59,7 @@ fn read_sentences(file: cli.File) -> List<Sentence> {
 spec fn was_read(file: cli.File, found: [Sentence]) -> Bool {
   any io.read(path, _) returned bytes {
     path == file.path()
-      and documents.apparent_root(bytes) is not some("xliff" | "tmx")
+      and formats.by_content(bytes) is :plain
       and bytes.utf8() is some(text)
       and not text.has(0)
       and sentences.parse(text) == found
@@ -80,7 +71,7 @@ data Job { billed: List<Sentence>, languages: Languages }
 fn read_job(file: cli.File) -> Job {
   claim if succeeds { job_was_read(file, result) }
 
-  match format_of(file.text()) {
+  match formats.by_name(file.text()) {
     :plain => Job { billed: read_sentences(file), languages: Languages {} }
     :xliff => {
       job = xliff.read(io.read(file.path())) catch documents.Problem(problem) {
@@ -94,7 +85,7 @@ fn read_job(file: cli.File) -> Job {
 }
 
 spec fn job_was_read(file: cli.File, found: Job) -> Bool {
-  match format_of(file.text()) {
+  match formats.by_name(file.text()) {
     :plain => was_read(file, found.billed) and found.languages == Languages {}
     :xliff => any io.read(path, _) returned bytes {
       path == file.path()
@@ -109,7 +100,7 @@ spec fn job_was_read(file: cli.File, found: Job) -> Bool {
 fn read_memory(file: cli.File, wanted: Languages) -> List<Sentence> {
   claim if succeeds { memory_was_read(file, wanted, result) }
 
-  match format_of(file.text()) {
+  match formats.by_name(file.text()) {
     :plain => read_sentences(file)
     :tmx => tmx.read(io.read(file.path())).usable(wanted) catch documents.Problem(problem) {
       fail refusal(file, problem.message)
@@ -119,7 +110,7 @@ fn read_memory(file: cli.File, wanted: Languages) -> List<Sentence> {
 }
 
 spec fn memory_was_read(file: cli.File, wanted: Languages, found: [Sentence]) -> Bool {
-  match format_of(file.text()) {
+  match formats.by_name(file.text()) {
     :plain => was_read(file, found)
     :tmx => any io.read(path, _) returned bytes {
       path == file.path()

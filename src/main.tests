@@ -55,14 +55,3 @@ pub fn tmx_memory(entries: Str, source: Str = "en", prolog: Str = xml_declaratio
 
     """
 }
-
-test "the end of a file's name gives its format, in any case" {
-  for name in ["a.xlf", "a.b.XLIFF", "a.tmx/b.SdlXliff", ".mqxliff", "a.mxliff", "a.TXLF"] {
-    expect format_of(name) == :xliff
-  }
-
-  for name in ["a.tmx", "a.xlf.TMX"] { expect format_of(name) == :tmx }
-  for name in ["xlf", "tmx", "a.xlf.txt", "a.xlf2", "a.xml", "a.tmx/b"] {
-    expect format_of(name) == :plain
-  }
-}

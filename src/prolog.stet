@@ -1,4 +1,5 @@
-// Checks and skips what comes before an XML file's root. Nothing in it is acted on.
+// Checks and skips what comes before an XML file's root, and fails unless it's well formed. Nothing
+// in it is acted on. formats.stet has a lenient reader, which only looks for the root's name.
 import scan { Scanner }
 import ./xml_syntax as syntax
 
@@ -103,51 +104,3 @@ fn skip_declaration(edit input: Scanner) {
 }
 
 fn is_mark(c: Char) -> Bool { c is '(' | ')' | '|' | ',' | '?' | '*' | '+' | '#' }
-
-// Returns the name in the start tag that follows the prolog, and fails if there's none. Unlike
-// `skip`, it takes the prolog's parts in any order, and only looks for where each one ends.
-pub fn first_element(text: Str) -> Text {
-  var input = scan.new(text)
-  _ = input.eat("\u{feff}")
-  loop {
-    input.skip_while(syntax.spaces)
-    if input.eat("<!DOCTYPE") {
-      pass_doctype(edit input)
-    } else if not pass_remark(edit input) {
-      break
-    }
-  }
-
-  syntax.read_mark(edit input, "<")
-  name = syntax.read_name(edit input)
-  input.skip_while(syntax.spaces)
-  if not input.eat(">") and not input.eat("/>") {
-    // Without an attribute, it's prose in angle brackets.
-    _ = syntax.read_name(edit input)
-    input.expect_token("=")
-  }
-
-  name
-}
-
-fn pass_remark(edit input: Scanner) -> Bool {
-  end = if input.eat("<!--") { "-->" } else if input.eat("<?") { "?>" } else { return false }
-  _ = syntax.read_until(edit input, end)
-  true
-}
-
-fn pass_doctype(edit input: Scanner) {
-  var is_in_subset = false
-  loop {
-    while pass_remark(edit input) {}
-    c = input.next() else fail input.error("the DOCTYPE never ends")
-    match c {
-      '"' => _ = syntax.read_until(edit input, `"`)
-      '\'' => _ = syntax.read_until(edit input, "'")
-      '[' => is_in_subset = true
-      ']' => is_in_subset = false
-      '>' if not is_in_subset => return
-      else => {}
-    }
-  }
-}

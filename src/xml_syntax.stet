@@ -23,6 +23,11 @@ pub fn read_name(edit input: Scanner) -> Text {
   input.eat_chars_while(is_name_char)
 }
 
+// Returns a name's prefix, which may be empty, and the rest.
+pub fn split_name(name: Str) -> (Str, Str) {
+  if name.cut(':') is (prefix, some(rest)) { (prefix, rest) } else { ("", name) }
+}
+
 pub fn read_mark(edit input: Scanner, mark: Str) {
   if not input.eat(mark) { fail input.error("expected {mark}") }
 }

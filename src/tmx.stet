@@ -53,60 +53,44 @@ fn read_variant(edit document: Document) -> Variant {
   Variant { language, line: "" }
 }
 
-// An unusable entry is read as a blank line, which takes a number and does nothing else.
+// Returns the sentences that may earn a discount, or refuses the memory for its languages.
 pub fn Memory.usable(self, wanted: Languages) -> List<Sentence> {
   spec known = wanted.source else @source_language
-  claim succeeds
-    == (known is some(language)
-      and (@entries.is_empty()
-        or any entry in @entries { has_languages(entry, language, wanted.target) }))
-
-  // Only a sentence that has been translated earns a discount, under its entry's number.
+  claim succeeds == (known is some(language) and is_accepted(@entries, language, wanted.target))
   claim if succeeds and known is some(language) {
-    every sentence in result {
-      sentence.unit == :entry
-        and @entries.get(sentence.line - 1) is some(entry)
-        and translated(entry, language, wanted.target) is some(line)
-        and sentence.text == line
-        and sentence.words == sentences.billable_words(line)
-    }
+    are_the_translated(result, @entries, language, wanted.target)
   }
 
-  // Each of those is there, in order, unless it's blank.
-  claim if succeeds and known is some(language) {
-    result.map(sentence => sentence.line - 1) == range_list(0, @entries.size).filter(at => {
-      translated(@entries[at], language, wanted.target) is some(line)
-        and not unicode.trim(line).is_empty()
-    })
-  }
+  source = @choose_source(wanted)
+  check_languages(@entries, source, wanted.target)
+  pick_translated(@entries, source, wanted.target)
+}
 
-  source = wanted.source
+fn Memory.choose_source(self, wanted: Languages) -> Text {
+  wanted.source
     else @source_language
     else fail Problem { message: "its source language is unknown, so give one with --from" }
+}
 
-  has_source = @entries.any(entry => entry.any(variant => variant.is_in(source)))
-  if not @entries.is_empty() and not has_source {
+// Refuses entries that seem to be in other languages than the job, since they'd earn nothing.
+fn check_languages(entries: [Entry], source: Str, target: Text?) {
+  claim succeeds == is_accepted(entries, source, target)
+
+  if entries.is_empty() { return }
+  if not entries.any(entry => entry.any(variant => variant.is_in(source))) {
     fail Problem { message: "it has no entry in {source}, so give its source language with --from" }
   }
 
-  if has_source
-      and wanted.target is some(target)
-      and not @entries.any(entry => has_both(entry, source, target)) {
+  wanted = target else return
+  if not entries.any(entry => has_source_and_target(entry, source, wanted)) {
     fail Problem {
-      message: "it has no entry from {source} into {target}, so give its target language with --to",
+      message: "it has no entry from {source} into {wanted}, so give its target language with --to",
     }
   }
+}
 
-  lines = @entries.map(entry => usable_line(entry, source, wanted.target))
-
-  // Without this step, only the longer search proves that no usable entry is left out.
-  prove every at, line in lines {
-    unicode.trim(line).is_empty()
-      == not (translated(@entries[at], source, wanted.target) is some(found)
-        and not unicode.trim(found).is_empty())
-  }
-
-  sentences.from_lines(lines, :entry)
+spec fn is_accepted(entries: [Entry], source: Str, target: Text?) -> Bool {
+  entries.is_empty() or any entry in entries { has_languages(entry, source, target) }
 }
 
 // True if one of the entry's texts is in the source language, and another in any target language
@@ -120,7 +104,7 @@ spec fn has_languages(entry: Entry, source: Str, target: Text?) -> Bool {
   }
 }
 
-fn has_both(entry: Entry, source: Str, target: Str) -> Bool {
+fn has_source_and_target(entry: Entry, source: Str, target: Str) -> Bool {
   claim result == has_languages(entry, source, target)
 
   first = entry.find_where(variant => variant.is_in(source)) else return false
@@ -134,6 +118,45 @@ fn has_both(entry: Entry, source: Str, target: Str) -> Bool {
   }
 
   false
+}
+
+// An unusable entry is read as a blank line, which takes a number and does nothing else.
+fn pick_translated(entries: [Entry], source: Str, target: Text?) -> List<Sentence> {
+  claim are_the_translated(result, entries, source, target)
+
+  lines = entries.map(entry => usable_line(entry, source, target))
+
+  // Without this step, only the longer search proves that no usable entry is left out.
+  prove every at, line in lines {
+    unicode.trim(line).is_empty()
+      == not (translated(entries[at], source, target) is some(found)
+        and not unicode.trim(found).is_empty())
+  }
+
+  sentences.from_lines(lines, :entry)
+}
+
+spec fn are_the_translated(
+  picked: [Sentence],
+  entries: [Entry],
+  source: Str,
+  target: Text?,
+) -> Bool {
+  // Only a sentence that has been translated earns a discount, under its entry's number.
+  are_translated = every sentence in picked {
+    sentence.unit == :entry
+      and entries.get(sentence.line - 1) is some(entry)
+      and translated(entry, source, target) is some(line)
+      and sentence.text == line
+      and sentence.words == sentences.billable_words(line)
+  }
+
+  // Each of those is there, in order, unless it's blank.
+  expected_positions = range_list(0, entries.size).filter(at => {
+    translated(entries[at], source, target) is some(line) and not unicode.trim(line).is_empty()
+  })
+
+  are_translated and picked.map(sentence => sentence.line - 1) == expected_positions
 }
 
 // The entry's first line in the source language, if another has a word in the target language.

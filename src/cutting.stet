@@ -31,7 +31,9 @@ fn cut_line(line: Sentence) -> List<Sentence> {
     result[0] == line
   } else {
     every at, sentence in result {
-      sentence.unit == line.unit and sentence.line == line.line and sentence.place == at + 1
+      sentence.unit == line.unit
+        and sentence.line_number == line.line_number
+        and sentence.place == at + 1
     }
   }
 
@@ -64,7 +66,7 @@ fn cut_line(line: Sentence) -> List<Sentence> {
 
   found = List.filled_by(texts.size, at => Sentence {
     unit: line.unit,
-    line: line.line,
+    line_number: line.line_number,
     place: at + 1,
     text: texts[at],
     words: wording[at],

@@ -21,9 +21,9 @@ test "nothing else is cut" {
 
 test "lines keep their numbers, and the sentences of one that's cut are numbered from 1" {
   expect cut(sentences.from_lines(["One. Two", "", "Three."], :entry)) == [
-    Sentence { unit: :entry, line: 1, place: 1, text: "One. ", words: ["one"] },
-    Sentence { unit: :entry, line: 1, place: 2, text: "Two", words: ["two"] },
-    Sentence { unit: :entry, line: 3, text: "Three.", words: ["three"] },
+    Sentence { unit: :entry, line_number: 1, place: 1, text: "One. ", words: ["one"] },
+    Sentence { unit: :entry, line_number: 1, place: 2, text: "Two", words: ["two"] },
+    Sentence { unit: :entry, line_number: 3, text: "Three.", words: ["three"] },
   ]
 }
 

@@ -95,7 +95,7 @@ fn match_row(compared: Comparison, label: Str, count: Count) -> List<Text> {
         label,
         "{found.score}%",
         "{if found.source < compared.memory.size { "memory" } else { "job" }} "
-          + "{origin.unit.name} {origin.line}"
+          + "{origin.unit.name} {origin.line_number}"
           + if origin.place is some(place) { ".{place}" } else { "" },
         shown(origin),
       ]
@@ -112,7 +112,11 @@ fn match_row(compared: Comparison, label: Str, count: Count) -> List<Text> {
 }
 
 fn number(sentence: Sentence) -> Text {
-  if sentence.place is some(place) { "{sentence.line}.{place}" } else { "{sentence.line}" }
+  if sentence.place is some(place) {
+    "{sentence.line_number}.{place}"
+  } else {
+    "{sentence.line_number}"
+  }
 }
 
 // A table shows each control character as U+FFFD, which a tab doesn't deserve.

@@ -14,7 +14,7 @@ pub table Unit | title: Str {
 // `text` is just as it was written, with its tags and any spaces at its ends.
 pub data Sentence {
   unit: Unit = :line,
-  line: Int,
+  line_number: Int,
   place: Int? = none,  // Its number within the line, from 1, if the line was cut.
   text: Text,
   words: Words,
@@ -36,10 +36,10 @@ pub fn parse(file: Str) -> List<Sentence> { from_lines(lines(file), :line) }
 
 // Each line that isn't blank is a sentence.
 pub fn from_lines(written: [Text], unit: Unit) -> List<Sentence> {
-  claim result.map(sentence => sentence.line - 1)
+  claim result.map(sentence => sentence.line_number - 1)
     == range_list(0, written.size).filter(index => not is_blank(written[index]))
   claim every sentence in result {
-    written.get(sentence.line - 1) is some(line)
+    written.get(sentence.line_number - 1) is some(line)
       and sentence.unit == unit
       and sentence.text == line
       and sentence.words == billable_words(line)
@@ -67,7 +67,7 @@ pub fn from_lines(written: [Text], unit: Unit) -> List<Sentence> {
       continue
     }
 
-    sentences.push(Sentence { unit, line: index + 1, text: line, words })
+    sentences.push(Sentence { unit, line_number: index + 1, text: line, words })
   }
 
   sentences
@@ -103,7 +103,7 @@ pub proof fn tags_change_no_word(plain: Str, tagged: Str, before: [u8], markup: 
   }
 
   if tags.is_well_formed(markup) and not tags.has_layout_name(markup) {
-    tags.a_tag_reads_as_its_stand_in(before, markup, after)
+    tags.a_tag_reads_as_its_replacement(before, markup, after)
   } else {
     tags.markup_leaves_no_trace(before, markup, after)
   }
@@ -124,7 +124,7 @@ pub proof fn a_layout_tag_is_a_space(
   }
 
   if tags.is_well_formed(tag) and tags.has_layout_name(tag) {
-    tags.a_tag_reads_as_its_stand_in(before, tag, after)
+    tags.a_tag_reads_as_its_replacement(before, tag, after)
   } else {
     tags.layout_markup_reads_as_a_space(before, tag, after)
   }

@@ -31,8 +31,8 @@ test "no invisible character changes a word, wherever it's put" {
 
 test "sentences keep their line numbers" {
   expect parse("\u{feff}One.\r\n \r\n Two <b>more</b> ") == [
-    Sentence { line: 1, text: "One.", words: ["one"] },
-    Sentence { line: 3, text: " Two <b>more</b> ", words: ["two", "more"] },
+    Sentence { line_number: 1, text: "One.", words: ["one"] },
+    Sentence { line_number: 3, text: " Two <b>more</b> ", words: ["two", "more"] },
   ]
 }
 
@@ -93,7 +93,7 @@ test "each line is read alone and keeps its number, however it ends" (
     if not line.is_blank() { expected.push((at + 1, billable_words(line))) }
   }
 
-  expect parse(file).map(sentence => (sentence.line, sentence.words)) == expected
+  expect parse(file).map(sentence => (sentence.line_number, sentence.words)) == expected
 }
 
 test "each sign, and no other symbol or punctuation, joins a word that it stands apart from" {

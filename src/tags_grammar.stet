@@ -80,19 +80,19 @@ spec fn is_named(tag: [u8], name: [u8]) -> Bool {
 }
 
 // What a line is read as having in the tag's place.
-pub spec fn stand_in(tag: [u8]) -> [u8] {
+pub spec fn replacement(tag: [u8]) -> [u8] {
   if has_layout_name(tag) { [' '] } else { [] }
 }
 
 // A well-formed tag can go anywhere, whatever is around it.
-pub proof fn a_tag_reads_as_its_stand_in(before: [u8], tag: [u8], after: [u8]) {
+pub proof fn a_tag_reads_as_its_replacement(before: [u8], tag: [u8], after: [u8]) {
   require is_well_formed(tag)
-  claim stripped(before + tag + after) == stripped(before + stand_in(tag) + after)
+  claim stripped(before + tag + after) == stripped(before + replacement(tag) + after)
 
   start = if tag[1] == '/' { before + ['<'] + ['/'] } else { before + ['<'] }
   body = tag[if tag[1] == '/' { 2 } else { 1 }..tag.size - 1]
   reads_to_the_end(scanned(before), start, body)
-  carries_on_alike(before + tag, before + stand_in(tag), after)
+  carries_on_alike(before + tag, before + replacement(tag), after)
 }
 
 // Nothing is lost before a line's first `<`, or after its last `>`.

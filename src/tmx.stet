@@ -145,7 +145,7 @@ spec fn are_the_translated(
   // Only a sentence that has been translated earns a discount, under its entry's number.
   are_translated = every sentence in picked {
     sentence.unit == :entry
-      and entries.get(sentence.line - 1) is some(entry)
+      and entries.get(sentence.line_number - 1) is some(entry)
       and translated(entry, source, target) is some(line)
       and sentence.text == line
       and sentence.words == sentences.billable_words(line)
@@ -156,7 +156,7 @@ spec fn are_the_translated(
     translated(entries[at], source, target) is some(line) and not unicode.trim(line).is_empty()
   })
 
-  are_translated and picked.map(sentence => sentence.line - 1) == expected_positions
+  are_translated and picked.map(sentence => sentence.line_number - 1) == expected_positions
 }
 
 // The entry's first line in the source language, if another has a word in the target language.

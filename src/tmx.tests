@@ -1,6 +1,6 @@
 fn usable(header: Str, body: Str, wanted: Languages) -> List<(Int, Text)> {
   memory = read("<tmx><header {header}><note>note</note></header><body>{body}</body></tmx>")
-  memory.usable(wanted).map(sentence => (sentence.line, sentence.text))
+  memory.usable(wanted).map(sentence => (sentence.line_number, sentence.text))
 }
 
 fn tu(variants: [(Str, Str)]) -> Text {

@@ -103,16 +103,17 @@ pub fn Job.billed(self) -> List<Sentence> {
   // Only unlocked segments are billed or matched, each under its own number.
   claim every sentence in result {
     sentence.unit == :segment
-      and @segments.get(sentence.line - 1) is some(segment)
+      and @segments.get(sentence.line_number - 1) is some(segment)
       and not segment.is_locked
       and sentence.text == segment.line
       and sentence.words == sentences.billable_words(segment.line)
   }
 
   // Each is billed once, in order, unless it's blank.
-  claim result.map(sentence => sentence.line - 1) == range_list(0, @segments.size).filter(at => {
-    not @segments[at].is_locked and not unicode.trim(@segments[at].line).is_empty()
-  })
+  claim result.map(sentence => sentence.line_number - 1)
+    == range_list(0, @segments.size).filter(at => {
+      not @segments[at].is_locked and not unicode.trim(@segments[at].line).is_empty()
+    })
 
   lines = @segments.map(segment => if segment.is_locked { Text() } else { segment.line })
   sentences.from_lines(lines, :segment)

@@ -1,6 +1,6 @@
 fn billed(content: Str) -> List<(Int, Text)> {
   job = read("<xliff xmlns='urn:xliff' xmlns:my='my'>{content}</xliff>")
-  job.billed().map(sentence => (sentence.line, sentence.text))
+  job.billed().map(sentence => (sentence.line_number, sentence.text))
 }
 
 fn billed_in_unit(content: Str) -> List<(Int, Text)> {

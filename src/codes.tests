@@ -1,4 +1,4 @@
-import ./sentences
+import ./word_rules
 
 fn line_of(content: Str) -> Text {
   text = "<seg xmlns:my='my'>{content}</seg>"
@@ -95,6 +95,6 @@ test "formatting tags, and codes that stand for them, never change the words" (
   })
 
   plain = written.filter(((piece, _)) => not piece.is_formatting).map(((piece, _)) => piece.text)
-  expect sentences.billable_words(line_of(tagged.join("")))
-    == sentences.billable_words(line_of(plain.join("")))
+  expect word_rules.billable_words(line_of(tagged.join("")))
+    == word_rules.billable_words(line_of(plain.join("")))
 }

@@ -4,7 +4,8 @@ part counts_wording
 import ./bands { Band }
 import ./likeness
 import ./matching { Match, Seen }
-import ./sentences { Sentence, Words }
+import ./sentences { Sentence }
+import ./word_rules { Words }
 
 // How one sentence is billed. A match's `source` is a position in the memory followed by the job.
 pub data Count { words: Size, band: Band, matched: Match? }

@@ -5,8 +5,9 @@
 part cutting_wording
 
 import unicode
-import ./sentences { Sentence, Unit, Words }
+import ./sentences { Sentence, Unit }
 import ./tags
+import ./word_rules { Words }
 
 const stops = ascii_set(".!?")
 const gaps = ascii_set(" \t")
@@ -118,7 +119,7 @@ fn is_between_sentences(plain: Str, at: Size) -> Bool {
 }
 
 fn words_between(plain: Str, cuts: [Size]) -> List<Words> {
-  pieces(plain, cuts).map(piece => sentences.plain_words(piece))
+  pieces(plain, cuts).map(piece => word_rules.plain_words(piece))
 }
 
 fn pieces(text: Str, cuts: [Size]) -> List<Text> {

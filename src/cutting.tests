@@ -47,7 +47,7 @@ test "any character may be beside a cut, and only an uppercase letter may follow
     line = "{c}. A{c}. {c}"
     found = cut_up(line)
     expect found.size == if unicode.category(c).label == "Lu" { 3 } else { 2 }
-    expect found.sum(sentence => sentence.words.size) == sentences.billable_words(line).size
+    expect found.sum(sentence => sentence.words.size) == word_rules.billable_words(line).size
   }
 }
 
@@ -77,7 +77,7 @@ table Piece  | text: Str                | kind: Kind {
 
 fn written(drawn: [Piece]) -> Text { drawn.map(piece => piece.text).join("") }
 
-fn billed(line: Str) -> List<sentences.Words> {
+fn billed(line: Str) -> List<word_rules.Words> {
   cut_up(line).map(sentence => sentence.words).filter(words => not words.is_empty())
 }
 
@@ -95,9 +95,9 @@ test "no text or word is lost, and each sentence is read as a line would be" (dr
   line = "x{written(drawn)}"
   found = cut_up(line)
   expect texts(line).join("") == line
-  expect found.sum(sentence => sentence.words.size) == sentences.billable_words(line).size
+  expect found.sum(sentence => sentence.words.size) == word_rules.billable_words(line).size
   for sentence in found {
-    expect sentence.words == sentences.billable_words(sentence.text)
+    expect sentence.words == word_rules.billable_words(sentence.text)
     expect texts(sentence.text) == [sentence.text]
   }
 }

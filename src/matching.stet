@@ -18,8 +18,8 @@
 //    near copies of a long line, which pass every ceiling.
 import ./bands { Band }
 import ./likeness { Percent }
-import ./sentences { Words }
 import ./sketches { Sketch }
+import ./word_rules { Words }
 
 // `source` is the matched sentence's position, in the order that they were seen.
 pub data Match { source: Size, score: Percent }

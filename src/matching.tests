@@ -3,8 +3,8 @@ import ./plain_report
 
 fn closest(earlier: [Str], sentence: Str) -> Match? {
   var seen = Seen()
-  for text in earlier { seen.add(sentences.billable_words(text)) }
-  seen.closest(sentences.billable_words(sentence))
+  for text in earlier { seen.add(word_rules.billable_words(text)) }
+  seen.closest(word_rules.billable_words(sentence))
 }
 
 expect closest([], "a b c d") is none

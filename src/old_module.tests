@@ -1,5 +1,6 @@
 import ./matching { Match }
 import ./tags
+import ./word_rules
 
 fn counted(memory: Str, job: Str) -> List<Count> {
   old_count(sentences.parse(memory), sentences.parse(job))
@@ -150,7 +151,7 @@ test "the counts differ on a quote that never ends, and on a tag inside what beg
     ("<y a=<b>z</b> >", 5, 0),
     (`<ph text="<a href=">`, 1, 3),
   ] {
-    expect (counted("", line)[0].words, sentences.billable_words(line).size)
+    expect (counted("", line)[0].words, word_rules.billable_words(line).size)
       == (old_words, new_words)
   }
 }

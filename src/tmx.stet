@@ -4,6 +4,7 @@ import ./codes
 import ./documents { Document, Problem }
 import ./languages { Languages }
 import ./sentences { Sentence }
+import ./word_rules
 
 // An entry's text in one language.
 pub data Variant { language: Text?, line: Text }
@@ -148,7 +149,7 @@ spec fn are_the_translated(
       and entries.get(sentence.line_number - 1) is some(entry)
       and translated(entry, source, target) is some(line)
       and sentence.text == line
-      and sentence.words == sentences.billable_words(line)
+      and sentence.words == word_rules.billable_words(line)
   }
 
   // Each of those is there, in order, unless it's blank.
@@ -165,7 +166,7 @@ spec fn translated(entry: Entry, source: Str, target: Text?) -> Text? {
   has_translation = any at, other in entry {
     at != first
       and (if target is some(wanted) { other.is_in(wanted) })
-      and if sentences.billable_words(other.line) returns words { words.size > 0 }
+      and if word_rules.billable_words(other.line) returns words { words.size > 0 }
   }
 
   if has_translation { entry[first].line } else { none }
@@ -189,5 +190,5 @@ fn Variant.is_in(self, wanted: Str) -> Bool {
 
 fn Variant.is_translation(self, target: Text?) -> Bool {
   if target is some(wanted) and not @is_in(wanted) { return false }
-  not sentences.billable_words(@line).is_empty()
+  not word_rules.billable_words(@line).is_empty()
 }

@@ -4,6 +4,7 @@ import ./codes
 import ./documents { Document, Problem }
 import ./languages { Languages }
 import ./sentences { Sentence }
+import ./word_rules
 
 pub data Segment { line: Text, is_locked: Bool }
 pub data Job { segments: List<Segment>, languages: Languages }
@@ -106,7 +107,7 @@ pub fn Job.billed(self) -> List<Sentence> {
       and @segments.get(sentence.line_number - 1) is some(segment)
       and not segment.is_locked
       and sentence.text == segment.line
-      and sentence.words == sentences.billable_words(segment.line)
+      and sentence.words == word_rules.billable_words(segment.line)
   }
 
   // Each is billed once, in order, unless it's blank.

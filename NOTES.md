@@ -42,8 +42,7 @@ None.
 - A `-` or an en dash on its own isn't a sign, so `– 5` repeats `5`. The minus sign `−` is one.
 
 ### Tags
-- A tag is `<name>`, `</name>`, `<name/>` or `<name attributes>`, or numbered, as `<1>` is. `&amp;`
-  and `&nbsp;` are ordinary text.
+- A tag is `<name>`, `</name>`, `<name/>` or `<name attributes>`, or numbered, as `<1>` is.
 - In the new count, a tag is text if it or one of its quotes never ends, or if it has bracketed prose
   outside its quotes, as `<a href=u <your name>>` does. Later tags are still tags.
 - The new count reads the text around a formatting tag as if that tag weren't there. So
@@ -65,7 +64,6 @@ None.
   and `<b>One. </b>Two.` before `</b>`. Only the old count and the report can tell.
 - Prose in angle brackets is cut as other text is, even where the old count would take it for a tag.
 - An uppercase letter is one in Unicode's category Lu. So `Ⅷ`, `Ⓐ` and the titlecase `ǅ` aren't.
-- An invisible character between the `.` and the uppercase letter prevents a cut.
 - A sign joins only a word of its own sentence.
 
 ### XLIFF and TMX

@@ -84,6 +84,7 @@ fn edit_distance(a: [Text], b: [Text], limit: Size) -> Int? {
   middle = limit + 1
   var reaches = List.filled(2 * middle + 1, -1)
   for edits in 0..limit + 1 {
+    // Fewer edits weren't enough, so the first number that gets to the end is the distance.
     invariant reaches.size == 2 * middle + 1 and needed >= edits
     invariant every slot, reach in reaches {
       if (slot - middle - goal).abs() <= limit - edits + 1 {

@@ -221,7 +221,6 @@ fn Seen.variants_with_any(self, words: Words) -> List<Size> {
 
   var found = Set<Size>()
   for at, word in words {
-    invariant every source in found { source < @sentences.size }
     invariant every done in 0..at {
       every source in 0..@sentences.size {
         if lists(@variants, words[done], source) { found.has(source) }
@@ -245,6 +244,7 @@ fn Seen.closest_stand_in(self, words: Words, vocabulary: Set<Text>, sketch: Sket
   var best: Match? = none, compared = Set<Size>()
   rarest_first = words.sorted_by(word => @holders.get(word)?.size else 0)
   for tried, word in rarest_first {
+    // The best match so far has its true score, and no stand-in that has come up beats it.
     invariant is_earned(@sentences, words, best)
     invariant every other, first in @stand_ins {
       if compared.has(other)

@@ -54,13 +54,8 @@ pub fn from_lines(written: [Text], unit: Unit) -> List<Sentence> {
 
   var sentences = List<Sentence>()
   for index, line in written {
-    invariant every done in 0..index { billable_words(written[done]) returns _ }
     invariant wording(sentences)
       == written[..index].map(billable_words).filter(words => words.size > 0)
-    invariant plain_texts(sentences)
-      == written[..index]
-        .filter(done => billable_words(done).size > 0)
-        .map(done => tags.stripped(done.bytes))
 
     words = billable_words(line)
     if is_blank(line) {
